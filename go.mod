@@ -1,0 +1,3 @@
+module truelengths
+
+go 1.23
