@@ -1,0 +1,32 @@
+// The knowledge base's articles. Archived ones stop here: only their numbers are kept.
+import json { Json }
+
+pub type Number = Int where it >= 0
+
+pub data Article { number: Number, title: Text, body: Text, is_archived: Bool }
+
+// "archived" has no default, so that a misspelling can't bring an article back.
+pub Article is Json { is_archived as "archived" }
+
+pub type Status = live | archived
+
+pub data DuplicateNumber { number: Number }
+
+pub type Catalog { pub readonly live: List<Article> = [], statuses: Map<Number, Status> = Map() }
+  claim every article in @live { not article.is_archived }
+
+pub fn Catalog.new() -> Catalog { Catalog {} }
+
+pub fn Catalog.add(edit self, take article: Article) {
+  // Each live article is kept, and an archived one changes nothing that a search reads.
+  claim fails == ((old self).status(old article.number) is not none)
+  claim @live
+    == if fails or old article.is_archived { old @live } else { old @live + [old article] }
+
+  if @statuses.has(article.number) { fail DuplicateNumber { number: article.number } }
+  @statuses[article.number] = if article.is_archived { :archived } else { :live }
+  if not article.is_archived { @live.push(article) }
+}
+
+// Returns none if no article has this number.
+pub fn Catalog.status(self, number: Number) -> Status? { @statuses.get(number) }
