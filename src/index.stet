@@ -1,0 +1,58 @@
+// Searches the live articles, with the word counts that the old module makes of them.
+import ./catalog { Catalog }
+import ./old_search { Counts, OldIndex, OldSearch }
+import ./ranking { Found, Hit, Match, Term, Use }
+import ./scoring { Averages, Rarity, Score }
+
+pub type Index {
+  pub readonly catalog: Catalog,
+  counted: OldIndex,
+  lengths: List<Counts>,  // These are in the order of `catalog.live`.
+  averages: Averages,
+}
+
+pub fn Index.new(take catalog: Catalog) -> Index {
+  var counted = OldIndex.new()
+  for article in catalog.live { counted.add(article) }
+
+  lengths = counted.true_lengths()
+  averages = Averages {
+    title: average(lengths, length => length.title),
+    body: average(lengths, length => length.body),
+  }
+
+  Index { catalog, counted, lengths, averages }
+}
+
+fn average(lengths: [Counts], field: fn(Counts) -> Int) -> F64 {
+  if lengths.is_empty() { 0.0 } else { F64(lengths.sum(field)) / F64(lengths.size) }
+}
+
+// Finds each live article that has any of the query's words. A repeated word counts once.
+pub fn Index.find(self, query: Str) -> Found {
+  var terms = List<Term>()
+  var uses = List.filled(@catalog.live.size, List<Use>())
+  for word in Set.of(OldSearch.words(query)) {
+    postings = @counted.postings(word)
+    for posting in postings {
+      uses[posting.position].push(Use { term: terms.size, counts: posting.counts })
+    }
+
+    rarity = Rarity.of(postings.map(posting => posting.counts), @catalog.live.size)
+    terms.push(Term { word, rarity })
+  }
+
+  var matches = List<Match>()
+  for position, article in @catalog.live {
+    if uses[position].is_empty() { continue }
+    own_uses = replace(edit uses[position], [])
+    matches.push(Match { number: article.number, lengths: @lengths[position], uses: own_uses })
+  }
+
+  Found { terms, averages: @averages, matches }
+}
+
+// Returns the old module's own ranking.
+pub fn Index.old_hits(self, query: Str) -> List<Hit> {
+  @counted.search(query).map(hit => Hit { number: hit.number, score: Score.units(hit.millionths) })
+}
