@@ -8,7 +8,7 @@ pub data Article { number: Number, title: Text, body: Text, is_archived: Bool }
 // "archived" has no default, so that a misspelling can't bring an article back.
 pub Article is Json { is_archived as "archived" }
 
-pub type Status = live | archived
+pub type Status = live(title: Text) | archived
 
 pub data DuplicateNumber { number: Number }
 
@@ -24,9 +24,14 @@ pub fn Catalog.add(edit self, take article: Article) {
     == if fails or old article.is_archived { old @live } else { old @live + [old article] }
 
   if @statuses.has(article.number) { fail DuplicateNumber { number: article.number } }
-  @statuses[article.number] = if article.is_archived { :archived } else { :live }
+  @statuses[article.number] = if article.is_archived { :archived } else { :live(article.title) }
   if not article.is_archived { @live.push(article) }
 }
 
 // Returns none if no article has this number.
 pub fn Catalog.status(self, number: Number) -> Status? { @statuses.get(number) }
+
+pub fn Catalog.title(self, number: Number) -> Str {
+  some(:live(title)) = @statuses.get(number) else panic("only live articles are shown")
+  title
+}

@@ -5,7 +5,8 @@ test "only the number of an archived article is kept" {
   catalog.add(archived(1, "Old VPN", ""))
   catalog.add(article(2, "New VPN", ""))
   expect catalog.live == [article(2, "New VPN", "")]
-  expect catalog.status(1) == :archived and catalog.status(2) == :live and catalog.status(3) is none
+  expect catalog.status(1) == :archived and catalog.status(3) is none
+  expect catalog.status(2) == :live("New VPN") and catalog.title(2) == "New VPN"
 }
 
 test "a number can't be used twice, even by an archived article" {

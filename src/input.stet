@@ -1,0 +1,31 @@
+// Reads the input files, which have a JSON object on each line.
+import cli
+import io
+import json
+import ./catalog { Article, Catalog, DuplicateNumber }
+
+pub data BadInput { message: Text }
+
+pub fn read_catalog(file: cli.File) -> Catalog {
+  var catalog = Catalog.new()
+  each_record(file, line => catalog.add(json.decode<Article>(line)))
+  catalog
+}
+
+// Skips blank lines, and adds the file and the line to any failure.
+fn each_record(file: cli.File, handle: fn([u8]) fails json.Error | DuplicateNumber) {
+  var line_number = 0
+  io.reader(file.path()).each_line(line => {
+    line_number += 1
+    if not line.trim().is_empty() { handle(line) }
+  }) catch e {
+    place = "{file.text()}:{line_number}"
+    fail BadInput {
+      message: match e {
+        io.Error(error) => "{error.unquoted()}"
+        json.Error(error) => "{place}: {error}"
+        DuplicateNumber(duplicate) => "{place}: there's already an article {duplicate.number}"
+      },
+    }
+  }
+}
