@@ -1,0 +1,33 @@
+fn ranking(numbers: [Number]) -> List<Hit> { numbers.map(number => Hit { number, score: 1 }) }
+
+fn swapped(before: [Number], after: [Number], top: Int) -> List<(Number, Number)> {
+  found = swaps(moves(ranking(before), ranking(after)), top)
+  found.map(swap => (swap.riser.number, swap.faller.number))
+}
+
+test "a move has both ranks and both scores" {
+  before = [Hit { number: 7, score: 4 }, Hit { number: 8, score: 3 }]
+  after = [Hit { number: 8, score: 2 }, Hit { number: 7, score: 1 }]
+  expect moves(before, after) == [
+    Move { number: 8, before: Place { rank: 2, score: 3 }, after: Place { rank: 1, score: 2 } },
+    Move { number: 7, before: Place { rank: 1, score: 4 }, after: Place { rank: 2, score: 1 } },
+  ]
+}
+
+test "an article swaps with each one that it passes" {
+  expect swapped([], [], 10).is_empty()
+  expect swapped([1, 2, 3], [1, 2, 3], 10).is_empty()
+  expect swapped([1, 2, 3], [3, 1, 2], 10) == [(3, 1), (3, 2)]
+}
+
+test "swaps below the top results are left out" {
+  expect swapped([1, 2, 3, 4], [1, 2, 4, 3], 2).is_empty()
+  expect swapped([1, 2, 3, 4], [1, 4, 3, 2], 2) == [(4, 2)]
+}
+
+test "there's a swap exactly when the top results change" (keys: List<u8>, top: u8) {
+  before = List.filled_by(keys.size, position => Number(position))
+  after = before.sorted_by(number => keys[number])
+  expect swapped(before, after, top).is_empty()
+    == (before.first_items(top) == after.first_items(top))
+}
