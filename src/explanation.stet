@@ -1,0 +1,47 @@
+// Explains a swap: what each word gave the two articles, and which change to the scoring did it.
+import ./old_search { Counts }
+import ./ranking { Found, Match }
+import ./scoring { Score, Settings, compatible }
+
+// What one word of the query adds to one article's old and new scores.
+pub data Share { counts: Counts, before: Score, after: Score }
+
+// Returns a share for each of the query's terms, in their order.
+pub fn shares(found: Found, article: Match, settings: Settings) -> List<Share> {
+  absent = Share { counts: Counts { title: 0, body: 0 }, before: 0, after: 0 }
+  var by_term = List.filled(found.terms.size, absent)
+  for use in article.uses {
+    share = by_term[use.term]
+    by_term[use.term] = Share {
+      counts: use.counts,
+      before: share.before + found.word_score(article, use, compatible),
+      after: share.after + found.word_score(article, use, settings),
+    }
+  }
+
+  by_term
+}
+
+// A way in which the new settings may differ from the old.
+pub table Change | description: Str {
+  lengths        | "true lengths"
+  fields         | "combined fields"
+  title_weight   | "the title weight"
+}
+
+// Returns the old settings, with just this one taken from the new.
+fn Change.alone(self, settings: Settings) -> Settings {
+  match self {
+    :lengths => Settings { ..compatible, lengths: settings.lengths }
+    :fields => Settings { ..compatible, fields: settings.fields }
+    :title_weight => Settings { ..compatible, title_weight: settings.title_weight }
+  }
+}
+
+// Returns each change that would cause this swap by itself. There may be none.
+pub fn causes(found: Found, riser: Match, faller: Match, settings: Settings) -> List<Change> {
+  Change.all.filter(change => {
+    trial = change.alone(settings)
+    found.hit(riser, trial).is_before(found.hit(faller, trial))
+  })
+}
