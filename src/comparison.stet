@@ -1,7 +1,8 @@
 // Compares the old ranking of a query with the new one.
 import ./catalog { Number }
-import ./ranking { Hit }
-import ./scoring { Score }
+import ./index { Index }
+import ./ranking { Found, Hit }
+import ./scoring { Score, Settings, compatible }
 
 // An article's rank, counting from 1, and the score that gave it.
 pub data Place { rank: Int, score: Score }
@@ -11,8 +12,23 @@ pub data Move { number: Number, before: Place, after: Place }
 // `riser` came after `faller`, and now comes before it.
 pub data Swap { riser: Move, faller: Move }
 
+pub data Comparison { found: Found, settings: Settings, moves: List<Move> }
+
+// The compatibility settings didn't give the old module's ranking.
+pub data Disagreement { query: Text }
+
+pub fn Comparison.of(index: Index, query: Str, settings: Settings) -> Comparison {
+  found = index.find(query)
+  old_hits = index.old_hits(query)
+
+  // Old scores are explained with the compatibility settings, which is only honest if they agree.
+  if found.rank(compatible) != old_hits { fail Disagreement { query } }
+  all_moves = moves(old_hits, found.rank(settings))
+  Comparison { found, settings, moves: all_moves }
+}
+
 // Takes two rankings of the same articles, and returns their moves in the new order.
-pub fn moves(old_hits: [Hit], new_hits: [Hit]) -> List<Move> {
+fn moves(old_hits: [Hit], new_hits: [Hit]) -> List<Move> {
   var old_positions = Map<Number, Size>()
   for position, hit in old_hits { old_positions[hit.number] = position }
 

@@ -1,3 +1,6 @@
+import ./old_search { OldHit, OldIndex, OldSearch }
+import ./samples { article, index_of }
+
 fn ranking(numbers: [Number]) -> List<Hit> { numbers.map(number => Hit { number, score: 1 }) }
 
 fn swapped(before: [Number], after: [Number], top: Int) -> List<(Number, Number)> {
@@ -30,4 +33,12 @@ test "there's a swap exactly when the top results change" (keys: List<u8>, top: 
   after = before.sorted_by(number => keys[number])
   expect swapped(before, after, top).is_empty()
     == (before.first_items(top) == after.first_items(top))
+}
+
+test "a query isn't compared if the old module ranks it differently" {
+  index = index_of([article(1, "", "vpn")])
+  expect Comparison.of(index, "vpn", Settings {}).moves[0].before.score == 0.287682
+
+  OldIndex.search.answer_next([OldHit { number: 1, millionths: 287683 }])
+  expect Comparison.of(index, "vpn", Settings {}) fails Disagreement { query: "vpn" }
 }

@@ -1,15 +1,25 @@
 // Reads the input files, which have a JSON object on each line.
 import cli
 import io
-import json
+import json { Json }
 import ./catalog { Article, Catalog, DuplicateNumber }
 
 pub data BadInput { message: Text }
+
+pub data SavedQuery { query: Text }
+
+SavedQuery is Json
 
 pub fn read_catalog(file: cli.File) -> Catalog {
   var catalog = Catalog.new()
   each_record(file, line => catalog.add(json.decode<Article>(line)))
   catalog
+}
+
+pub fn read_queries(file: cli.File) -> List<SavedQuery> {
+  var queries = List<SavedQuery>()
+  each_record(file, line => queries.push(json.decode_strict<SavedQuery>(line)))
+  queries
 }
 
 // Skips blank lines, and adds the file and the line to any failure.
@@ -23,7 +33,8 @@ fn each_record(file: cli.File, handle: fn([u8]) fails json.Error | DuplicateNumb
     fail BadInput {
       message: match e {
         io.Error(error) => "{error.unquoted()}"
-        json.Error(error) => "{place}: {error}"
+        // The decoder sees one line at a time, so its own line number would mislead.
+        json.Error(error) => "{place}: {"{error}".trim_prefix("line 1: ")}"
         DuplicateNumber(duplicate) => "{place}: there's already an article {duplicate.number}"
       },
     }

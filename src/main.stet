@@ -1,9 +1,11 @@
 // truelengths search ARTICLES WORD...
+// truelengths compare ARTICLES QUERIES
 //
-// Searches a knowledge base with BM25 over combined fields and true lengths.
+// Searches a knowledge base with the new scorer, or compares it with the old one.
 import cli
 import io
 import system
+import ./comparison { Comparison, Disagreement }
 import ./index { Index }
 import ./input { BadInput }
 import ./report
@@ -26,6 +28,14 @@ type Words = List<Text> where it.size > 0
 
 type Command =
   | search(articles: cli.File, words: Words)  // rank the articles for one query
+  // explain what changes for saved queries
+  | compare(articles: cli.File, queries: cli.File, CompareOptions)
+
+data CompareOptions {
+  brief: Bool,  // don't explain the swaps
+}
+
+CompareOptions is cli.Cli
 
 Options is cli.Cli {
   top as "--top N",
@@ -50,9 +60,24 @@ fn search(articles: cli.File, query: Str, options: Options) {
   io.write_stdout(report.results(index.catalog, hits.first_items(options.top)))
 }
 
+fn compare(articles: cli.File, queries: cli.File, options: Options, is_brief: Bool) {
+  saved_queries = input.read_queries(queries)
+  index = Index.new(input.read_catalog(articles))
+  io.with_stdout(add => {
+    for saved in saved_queries {
+      compared = Comparison.of(index, saved.query, options.settings())
+      add(report.heading(saved.query))
+      add(report.moves(index.catalog, compared, options.top))
+      if not is_brief { report.each_swap(compared, options.top, text => add(text)) }
+      add("\n")
+    }
+  })
+}
+
 fn run(options: Options) {
   match options.command {
     :search(articles, words) => search(articles, words.join(" "), options)
+    :compare(articles, queries, own) => compare(articles, queries, options, own.brief)
   }
 }
 
@@ -64,6 +89,10 @@ fn main() -> u8 {
   options = cli.read<Options>("truelengths") catch e { return cli.report(e) }
   run(options) catch e {
     return match e {
+      Disagreement(disagreement) => report_error(
+        1,
+        "the compatibility settings don't give the old ranking for: {disagreement.query}",
+      )
       BadInput(bad) => report_error(2, bad.message)
       io.Error(error) => report_error(3, "the output is incomplete: {error}")
     }

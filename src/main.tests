@@ -75,3 +75,50 @@ test "damaged articles are searched or refused" (position: u16, new_byte: u8?) w
     expect if is_refused { outcome.stdout == "" } else { outcome.exit_code == 0 }
   })
 }
+
+// Article 2 has the word four times in its body, and 1 has it once in its title.
+const swapping = """
+  \{"number": 1, "title": "VPN", "body": "ask for help", "archived": false}
+  \{"number": 2, "title": "Travel", "body": "vpn vpn vpn vpn{" x".repeat(13)}", "archived": false}
+  \{"number": 3, "title": "Old VPN", "body": "", "archived": true}
+  \{"number": 4, "title": "Printers", "body": "{" x".repeat(100)}", "archived": false}
+  """
+
+fn compare_swapping(queries: Str, options: Str = "") -> CommandResult {
+  write_file("swapping", swapping)
+  write_file("queries", queries)
+  run_command("compare swapping queries {options}".trim())
+}
+
+test "compare explains a swap word by word" with scenarios {
+  with_tool(() => {
+    expect compare_swapping(`{"query": "VPN abroad?"}`) == printed("""
+      == VPN abroad?
+      old  new  old score  new score  article  title
+        2    1   1.852210   0.878671       #2  Travel
+        1    2   1.961658   0.859116       #1  VPN
+
+      #2 passed #1. Enough alone: combined fields.
+        word     in #2  in #1    old #2    old #1    new #2    new #1       gain
+        vpn        0+4    1+0  1.852210  1.961658  0.878671  0.859116  +0.129003
+        abroad     0+0    0+0  0.000000  0.000000  0.000000  0.000000   0.000000
+        (all)     1+17    1+3  1.852210  1.961658  0.878671  0.859116  +0.129003
+        (coded)   1+16    1+3
+
+      """)
+  })
+}
+
+test "nothing swaps under the compatibility settings, and --brief explains nothing" with scenarios {
+  with_tool(() => {
+    expect not compare_swapping(`{"query": "vpn"}`, each("--compat", "--brief")).stdout
+      .contains("passed")
+  })
+}
+
+test "a saved query with an unknown field is refused" with scenarios {
+  with_tool(() => {
+    expect compare_swapping(`{"query": "vpn", "god": [1]}`)
+      == refused("queries:1: the name at column 18 isn't allowed here")
+  })
+}

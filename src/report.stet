@@ -1,7 +1,12 @@
 // The text that the commands print.
+import printf
 import unicode
 import ./catalog { Catalog }
-import ./ranking { Hit }
+import ./comparison { Comparison, Swap }
+import ./explanation { Change, Share }
+import ./old_search { Counts }
+import ./ranking { Hit, Match }
+import ./scoring { Score }
 
 pub fn results(catalog: Catalog, hits: [Hit]) -> Text {
   if hits.is_empty() { return "No article matches.\n" }
@@ -13,3 +18,103 @@ pub fn results(catalog: Catalog, hits: [Hit]) -> Text {
 
   unicode.format_table(rows, [:right, :right, :right])
 }
+
+pub fn heading(query: Str) -> Text { "== {printf.replace_control_chars(query)}\n" }
+
+// Lists the articles that are among the first `top` results, or used to be.
+pub fn moves(catalog: Catalog, compared: Comparison, top: Int) -> Text {
+  if compared.moves.is_empty() { return "No article matches.\n" }
+
+  var rows: List<List<Text>> = [["old", "new", "old score", "new score", "article", "title"]]
+  for move in compared.moves {
+    if not move.is_shown(top) { continue }
+    rows.push([
+      "{move.before.rank}",
+      "{move.after.rank}",
+      "{move.before.score}",
+      "{move.after.score}",
+      "#{move.number}",
+      catalog.title(move.number),
+    ])
+  }
+
+  unicode.format_table(rows, List.filled(5, unicode.Align.right))
+}
+
+// Passes on one swap's explanation at a time, since a large `top` can give very many.
+pub fn each_swap<E>(compared: Comparison, top: Int, add: fn(Text) fails E) {
+  matches = compared.found.matches
+  var positions = Map<Int, Size>()
+  for position, article in matches { positions[article.number] = position }
+
+  for swap in comparison.swaps(compared.moves, top) {
+    riser = matches[positions.get(swap.riser.number) else panic("a ranked article matched")]
+    faller = matches[positions.get(swap.faller.number) else panic("a ranked article matched")]
+    causes = explanation.causes(compared.found, riser, faller, compared.settings)
+    add("\n#{riser.number} passed #{faller.number}. {cause_sentence(causes)}\n")
+    add(indented(word_table(compared, swap, riser, faller)))
+  }
+}
+
+fn cause_sentence(causes: [Change]) -> Text {
+  if causes.is_empty() { return "No one change is enough for that." }
+  "Enough alone: {causes.map(cause => cause.description).join(", or ")}."
+}
+
+fn word_table(compared: Comparison, swap: Swap, riser: Match, faller: Match) -> Text {
+  up = "#{riser.number}"
+  down = "#{faller.number}"
+  var rows: List<List<Text>> = [
+    ["word", "in {up}", "in {down}", "old {up}", "old {down}", "new {up}", "new {down}", "gain"],
+  ]
+
+  riser_shares = explanation.shares(compared.found, riser, compared.settings)
+  faller_shares = explanation.shares(compared.found, faller, compared.settings)
+  for position, term in compared.found.terms {
+    rows.push(share_row(term.word, riser_shares[position], faller_shares[position]))
+  }
+
+  // These totals are the scores that the articles were ranked by, and not sums of the rows.
+  rows.push(
+    share_row(
+      "(all)",
+      Share {
+        counts: riser.lengths,
+        before: swap.riser.before.score,
+        after: swap.riser.after.score,
+      },
+      Share {
+        counts: faller.lengths,
+        before: swap.faller.before.score,
+        after: swap.faller.after.score,
+      },
+    )
+  )
+  rows.push(["(coded)", coded_text(riser.lengths), coded_text(faller.lengths)])
+  unicode.format_table(rows, [unicode.Align.left] + List.filled(7, unicode.Align.right))
+}
+
+fn share_row(label: Str, riser: Share, faller: Share) -> List<Text> {
+  gain: Score = (riser.after - faller.after) - (riser.before - faller.before)
+  [
+    label,
+    counts_text(riser.counts),
+    counts_text(faller.counts),
+    "{riser.before}",
+    "{faller.before}",
+    "{riser.after}",
+    "{faller.after}",
+    if gain > 0 { "+{gain}" } else { "{gain}" },
+  ]
+}
+
+fn counts_text(counts: Counts) -> Text { "{counts.title}+{counts.body}" }
+
+fn coded_text(lengths: Counts) -> Text {
+  counts_text(Counts {
+    title: scoring.coded_length(lengths.title),
+    body: scoring.coded_length(lengths.body),
+  })
+}
+
+fn indented(text: Str) -> Text { text.lines().map(line => "  {line}\n").join("") }
