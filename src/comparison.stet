@@ -62,6 +62,10 @@ pub fn swaps(all_moves: [Move], top: Int) -> List<Swap> {
   found
 }
 
+pub fn Comparison.changes_top(self, top: Int) -> Bool {
+  @moves.any(move => move.is_shown(top) and move.before.rank != move.after.rank)
+}
+
 fn Move.has_passed(self, other: Move) -> Bool {
   @before.rank > other.before.rank and @after.rank < other.after.rank
 }

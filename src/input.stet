@@ -2,11 +2,12 @@
 import cli
 import io
 import json { Json }
-import ./catalog { Article, Catalog, DuplicateNumber }
+import ./catalog { Article, Catalog, DuplicateNumber, Number }
 
 pub data BadInput { message: Text }
 
-pub data SavedQuery { query: Text }
+// `good` lists the articles that are known to answer the query.
+pub data SavedQuery { query: Text, good: List<Number> = [] }
 
 SavedQuery is Json
 

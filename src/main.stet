@@ -5,6 +5,7 @@
 import cli
 import io
 import system
+import ./answers { Verdict }
 import ./comparison { Comparison, Disagreement }
 import ./index { Index }
 import ./input { BadInput }
@@ -64,13 +65,23 @@ fn compare(articles: cli.File, queries: cli.File, options: Options, is_brief: Bo
   saved_queries = input.read_queries(queries)
   index = Index.new(input.read_catalog(articles))
   io.with_stdout(add => {
+    var changed_count = 0, verdicts = List<Verdict>()
     for saved in saved_queries {
       compared = Comparison.of(index, saved.query, options.settings())
+      if compared.changes_top(options.top) { changed_count += 1 }
       add(report.heading(saved.query))
       add(report.moves(index.catalog, compared, options.top))
+      for answer in Set.of(saved.good) {
+        verdict = answers.verdict(answer, compared.moves, index.catalog)
+        add(report.good_answer(answer, verdict))
+        verdicts.push(verdict)
+      }
+
       if not is_brief { report.each_swap(compared, options.top, text => add(text)) }
       add("\n")
     }
+
+    add(report.summary(saved_queries.size, changed_count, options.top, verdicts))
   })
 }
 

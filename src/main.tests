@@ -105,6 +105,7 @@ test "compare explains a swap word by word" with scenarios {
         (all)     1+17    1+3  1.852210  1.961658  0.878671  0.859116  +0.129003
         (coded)   1+16    1+3
 
+      The top 10 changed for 1 of 1 query.
       """)
   })
 }
@@ -119,6 +120,48 @@ test "nothing swaps under the compatibility settings, and --brief explains nothi
 test "a saved query with an unknown field is refused" with scenarios {
   with_tool(() => {
     expect compare_swapping(`{"query": "vpn", "god": [1]}`)
-      == refused("queries:1: the name at column 18 isn't allowed here")
+      == refused("queries:1: god isn't allowed here. Did you mean good?")
+  })
+}
+
+test "compare says what became of each good answer, once" with scenarios {
+  queries = """
+    \{"query": "vpn", "good": [2, 1, 2, 3, 4, 99]}
+    \{"query": "printers", "good": [4]}
+    \{"query": "\\n?"}
+    """
+  with_tool(() => {
+    expect compare_swapping(queries, "--brief --top 1") == printed("""
+      == vpn
+      old  new  old score  new score  article  title
+        2    1   1.852210   0.878671       #2  Travel
+        1    2   1.961658   0.859116       #1  VPN
+      Good answer #2 moved up from 2 to 1.
+      Good answer #1 moved down from 1 to 2.
+      Good answer #3 is archived.
+      Good answer #4 has none of the words.
+      Good answer #99 isn't among the articles.
+
+      == printers
+      old  new  old score  new score  article  title
+        1    1   1.961658   0.962087       #4  Printers
+      Good answer #4 stayed at 1.
+
+      == \u{fffd}?
+      No article matches.
+
+      The top 1 changed for 1 of 3 queries.
+      Good answers: 1 moved up, 1 moved down, 1 stayed, 3 not found.
+      """)
+  })
+}
+
+test "the summary counts each direction" with scenarios {
+  with_tool(() => {
+    expect compare_swapping(`{"query": "vpn", "good": [2]}`).stdout
+      .ends_with("1 moved up, 0 moved down, 0 stayed, 0 not found.\n")
+    expect compare_swapping(`{"query": "vpn", "good": [1]}`).stdout
+      .ends_with("0 moved up, 1 moved down, 0 stayed, 0 not found.\n")
+    expect compare_swapping("") == printed("The top 10 changed for 0 of 0 queries.")
   })
 }

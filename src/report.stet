@@ -1,7 +1,8 @@
 // The text that the commands print.
 import printf
 import unicode
-import ./catalog { Catalog }
+import ./answers { Verdict }
+import ./catalog { Catalog, Number }
 import ./comparison { Comparison, Swap }
 import ./explanation { Change, Share }
 import ./old_search { Counts }
@@ -39,6 +40,29 @@ pub fn moves(catalog: Catalog, compared: Comparison, top: Int) -> Text {
   }
 
   unicode.format_table(rows, List.filled(5, unicode.Align.right))
+}
+
+pub fn good_answer(number: Number, verdict: Verdict) -> Text {
+  outcome: Text = match verdict {
+    :up(from, to) => "moved up from {from} to {to}"
+    :down(from, to) => "moved down from {from} to {to}"
+    :same(rank) => "stayed at {rank}"
+    :unranked(reason) => reason.description
+  }
+
+  "Good answer #{number} {outcome}.\n"
+}
+
+pub fn summary(query_count: Int, changed_count: Int, top: Int, verdicts: [Verdict]) -> Text {
+  queries =
+    "The top {top} changed for {changed_count} of {query_count.with_noun("query", "queries")}.\n"
+  if verdicts.is_empty() { return queries }
+
+  up = verdicts.count(verdict => verdict is :up(_, _))
+  down = verdicts.count(verdict => verdict is :down(_, _))
+  same = verdicts.count(verdict => verdict is :same(_))
+  unranked = verdicts.count(verdict => verdict is :unranked(_))
+  queries + "Good answers: {up} moved up, {down} moved down, {same} stayed, {unranked} not found.\n"
 }
 
 // Passes on one swap's explanation at a time, since a large `top` can give very many.
