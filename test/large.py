@@ -1,0 +1,67 @@
+#!/usr/bin/env python3
+"""Runs the built program on a large knowledge base, and on one very long article and query.
+
+A number of articles and of queries can be given, to try a larger size by hand.
+"""
+import itertools
+import json
+import os
+import random
+import subprocess
+import sys
+
+article_count, query_count = map(int, sys.argv[1:] or [20_000, 200])
+rng = random.Random(1)
+vocabulary = [f"w{rank}" for rank in range(50_000)]
+zipf = list(itertools.accumulate(1 / (rank + 1) for rank in range(len(vocabulary))))
+
+
+def text(size):
+    return " ".join(rng.choices(vocabulary, cum_weights=zipf, k=size))
+
+
+def save(name, records):
+    with open(name, "w") as file:
+        file.writelines(json.dumps(record) + "\n" for record in records)
+
+
+def run(*arguments):
+    command = [os.environ["PROGRAM"], *arguments]
+    return subprocess.run(command, check=True, stdout=subprocess.PIPE, text=True).stdout
+
+
+articles = [
+    {
+        "number": number,
+        "title": text(rng.randrange(12)),
+        "body": text(int(rng.lognormvariate(5, 1))),
+        "archived": rng.random() < 0.1,
+    }
+    for number in rng.sample(range(article_count), article_count)
+]
+articles.append({"number": article_count, "title": "", "body": text(1_000_000), "archived": False})
+queries = [{"query": text(rng.randint(1, 6))} for _ in range(query_count - 1)]
+queries.append({"query": text(2000)})
+save("articles", articles)
+save("live", (article for article in articles if not article["archived"]))
+save("queries", queries)
+
+# Every rank is the old one under the compatibility settings.
+report = run("compare", "articles", "queries", "--compat")
+assert report.endswith(f"The top 10 changed for 0 of {query_count:,} queries.\n"), report[-200:]
+
+# Deleting the archived articles changes nothing in the whole report.
+report = run("compare", "articles", "queries")
+assert " passed " in report
+assert report == run("compare", "live", "queries")
+
+# A word that nearly every article has gives many equal scores.
+rows = [line.split() for line in run("search", "articles", "w0", "--top", "9999999").splitlines()[1:]]
+order = [(-float(row[1]), int(row[2][1:])) for row in rows]
+assert order == sorted(order)
+assert len({score for score, _ in order}) < len(order)
+assert {number for _, number in order} == {
+    article["number"]
+    for article in articles
+    if not article["archived"] and "w0" in f"{article['title']} {article['body']}".split()
+}
