@@ -16,6 +16,13 @@ pub table Reason | description: Str {
 
 // The ranks are among all matches, so an answer can move up without reaching the top results.
 pub fn verdict(answer: Number, moves: [Move], catalog: Catalog) -> Verdict {
+  claim match result {
+    :up(from, to) => to < from and has_move(moves, answer, from, to)
+    :down(from, to) => to > from and has_move(moves, answer, from, to)
+    :same(rank) => has_move(moves, answer, rank, rank)
+    :unranked(_) => every move in moves { move.number != answer }
+  }
+
   move = moves.first_where(other => other.number == answer)
     else return :unranked(match catalog.status(answer) {
       some(:live(_)) => :unmatched
@@ -26,4 +33,10 @@ pub fn verdict(answer: Number, moves: [Move], catalog: Catalog) -> Verdict {
   if move.after.rank < move.before.rank { return :up(move.before.rank, move.after.rank) }
   if move.after.rank > move.before.rank { return :down(move.before.rank, move.after.rank) }
   :same(move.after.rank)
+}
+
+spec fn has_move(moves: [Move], number: Int, from: Int, to: Int) -> Bool {
+  any move in moves {
+    move.number == number and move.before.rank == from and move.after.rank == to
+  }
 }

@@ -14,6 +14,7 @@ pub data DuplicateNumber { number: Number }
 
 pub type Catalog { pub readonly live: List<Article> = [], statuses: Map<Number, Status> = Map() }
   claim every article in @live { not article.is_archived }
+  claim every article in @live { @statuses.get(article.number) is some(:live(_)) }
 
 pub fn Catalog.new() -> Catalog { Catalog {} }
 
@@ -22,6 +23,10 @@ pub fn Catalog.add(edit self, take article: Article) {
   claim fails == ((old self).status(old article.number) is not none)
   claim @live
     == if fails or old article.is_archived { old @live } else { old @live + [old article] }
+  claim if succeeds and old article.is_archived { @status(old article.number) is some(:archived) }
+  claim every number: Number {
+    if (old self).status(number) is not none { @status(number) == (old self).status(number) }
+  }
 
   if @statuses.has(article.number) { fail DuplicateNumber { number: article.number } }
   @statuses[article.number] = if article.is_archived { :archived } else { :live(article.title) }
@@ -30,6 +35,8 @@ pub fn Catalog.add(edit self, take article: Article) {
 
 // Returns none if no article has this number.
 pub fn Catalog.status(self, number: Number) -> Status? { @statuses.get(number) }
+
+pub spec fn Catalog.has_live(self, number: Int) -> Bool { @statuses.get(number) is some(:live(_)) }
 
 pub fn Catalog.title(self, number: Number) -> Str {
   some(:live(title)) = @statuses.get(number) else panic("only live articles are shown")

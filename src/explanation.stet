@@ -8,9 +8,24 @@ pub data Share { counts: Counts, before: Score, after: Score }
 
 // Returns a share for each of the query's terms, in their order.
 pub fn shares(found: Found, article: Match, settings: Settings) -> List<Share> {
+  // No part of either score is left unexplained.
+  claim result.size == found.terms.size
+  claim if found.hit(article, compatible) returns hit {
+    result.sum(share => share.before) == hit.score
+  }
+
+  claim if found.hit(article, settings) returns hit {
+    result.sum(share => share.after) == hit.score
+  }
+
   absent = Share { counts: Counts { title: 0, body: 0 }, before: 0, after: 0 }
   var by_term = List.filled(found.terms.size, absent)
-  for use in article.uses {
+  for position, use in article.uses {
+    invariant by_term.sum(share => share.before)
+      == article.uses[..position].sum(done => found.word_score(article, done, compatible))
+    invariant by_term.sum(share => share.after)
+      == article.uses[..position].sum(done => found.word_score(article, done, settings))
+
     share = by_term[use.term]
     by_term[use.term] = Share {
       counts: use.counts,

@@ -1,8 +1,8 @@
 // Searches the live articles, with the word counts that the old module makes of them.
 import ./catalog { Catalog }
 import ./old_search { Counts, OldIndex, OldSearch }
-import ./ranking { Found, Hit, Match, Term, Use }
-import ./scoring { Averages, Rarity, Score }
+import ./ranking { Found, Hit, Match, Term, Use, is_ranked }
+import ./scoring { Averages, Rarity, Score, Settings }
 
 pub type Index {
   pub readonly catalog: Catalog,
@@ -12,6 +12,10 @@ pub type Index {
 }
 
 pub fn Index.new(take catalog: Catalog) -> Index {
+  // The old module counts only live articles, so no other can affect a rarity or an average.
+  claim before OldIndex.add(_, added) { not added.is_archived }
+  claim result.catalog.live == (old catalog).live
+
   var counted = OldIndex.new()
   for article in catalog.live { counted.add(article) }
 
@@ -30,6 +34,8 @@ fn average(lengths: [Counts], field: fn(Counts) -> Int) -> F64 {
 
 // Finds each live article that has any of the query's words. A repeated word counts once.
 pub fn Index.find(self, query: Str) -> Found {
+  claim every matched in result.matches { @catalog.has_live(matched.number) }
+
   var terms = List<Term>()
   var uses = List.filled(@catalog.live.size, List<Use>())
   for word in Set.of(OldSearch.words(query)) {
@@ -50,6 +56,13 @@ pub fn Index.find(self, query: Str) -> Found {
   }
 
   Found { terms, averages: @averages, matches }
+}
+
+pub fn Index.search(self, query: Str, settings: Settings) -> List<Hit> {
+  claim is_ranked(result)
+  claim every hit in result { @catalog.has_live(hit.number) }
+
+  @find(query).rank(settings)
 }
 
 // Returns the old module's own ranking.

@@ -1,9 +1,9 @@
 import ./catalog { Article }
 import ./samples { Draft, Word, archived, article, articles_of, index_of, text_of }
-import ./scoring { Settings, compatible }
+import ./scoring { compatible }
 
 fn search(articles: [Article], query: Str, settings: Settings = Settings {}) -> List<Hit> {
-  index_of(articles).find(query).rank(settings)
+  index_of(articles).search(query, settings)
 }
 
 fn numbers(hits: [Hit]) -> List<Int> { hits.map(hit => Int(hit.number)) }

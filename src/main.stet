@@ -57,7 +57,7 @@ fn Options.settings(self) -> Settings {
 
 fn search(articles: cli.File, query: Str, options: Options) {
   index = Index.new(input.read_catalog(articles))
-  hits = index.find(query).rank(options.settings())
+  hits = index.search(query, options.settings())
   io.write_stdout(report.results(index.catalog, hits.first_items(options.top)))
 }
 

@@ -27,6 +27,14 @@ pub fn Found.hit(self, article: Match, settings: Settings) -> Hit {
 }
 
 pub fn Found.rank(self, settings: Settings) -> List<Hit> {
+  claim is_ranked(result)
+  claim result.size == @matches.size
+  claim every hit in result {
+    any article in @matches { hit.number == article.number }
+  }
+
+  claim every article in @matches { result.has(@hit(article, settings)) }
+
   in_order(@matches.map(article => @hit(article, settings)))
 }
 
