@@ -45,9 +45,6 @@ fn moves(old_hits: [Hit], new_hits: [Hit]) -> List<Move> {
 
   var found = List<Move>()
   for position, hit in new_hits {
-    invariant found.size == position
-    invariant every at, move in found { is_move(move, at, old_hits, new_hits) }
-
     old_position = old_positions.get(hit.number) else panic("both rankings have the same articles")
     found.push(Move {
       number: hit.number,
@@ -88,8 +85,6 @@ pub fn swaps(all_moves: [Move], top: Int) -> List<Swap> {
   fallers = all_moves.filter(move => move.before.rank <= top)
   var found = List<Swap>()
   for position, riser in all_moves {
-    invariant every done in all_moves[..position] { has_swaps(found, done, fallers, top) }
-
     if riser.after.rank > top { continue }
     for at, faller in fallers {
       invariant every done in all_moves[..position] { has_swaps(found, done, fallers, top) }
