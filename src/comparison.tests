@@ -1,5 +1,5 @@
 import ./old_search { OldHit, OldIndex, OldSearch }
-import ./samples { article, index_of }
+import ./samples { Draft, Word, article, articles_of, index_of, text_of }
 
 fn ranking(numbers: [Number]) -> List<Hit> { numbers.map(number => Hit { number, score: 1 }) }
 
@@ -41,4 +41,25 @@ test "a query isn't compared if the old module ranks it differently" {
 
   OldIndex.search.answer_next([OldHit { number: 1, millionths: 287683 }])
   expect Comparison.of(index, "vpn", Settings {}) fails Disagreement { query: "vpn" }
+}
+
+test "a comparison's moves are the old and the new search's results" (
+  drafts: List<Draft>,
+  query: List<Word>,
+  settings: Settings,
+  top: u8,
+) {
+  index = index_of(articles_of(drafts))
+  old_hits = index.old_hits(text_of(query))
+  new_hits = index.search(text_of(query), settings)
+  compared = Comparison.of(index, text_of(query), settings)
+
+  in_old_order = compared.moves.sorted_by(move => move.before.rank)
+  expect in_old_order.map(move => Hit { number: move.number, score: move.before.score }) == old_hits
+  expect compared.moves.map(move => Hit { number: move.number, score: move.after.score })
+    == new_hits
+
+  old_top = old_hits.first_items(top).map(hit => hit.number)
+  new_top = new_hits.first_items(top).map(hit => hit.number)
+  expect compared.changes_top(top) == (old_top != new_top)
 }
