@@ -16,3 +16,19 @@
 5. Every swap in the results that I look at is reported, and nothing else is called a swap.
 6. An explanation's words add up to the scores that decided the order.
 7. A good answer is only said to have moved up if it did.
+
+## Other rules that a user would notice
+- A word is a run of letters, digits and combining marks, in lower case. There's no stemming, no
+  list of stop words and no Unicode normalization, since the old counts are kept.
+- An article matches if it has any word of the query. A word that's repeated in a query counts once.
+- BM25 uses k1 = 1.2 and b = 0.75. A word that n of N live articles have has a rarity of
+  ln(1 + (N - n + 0.5) / (n + 0.5)), and with separate fields n is counted for each field.
+- With combined fields, the title's weight multiplies both its counts and its length.
+- The one-byte code keeps a length's four highest bits. Average lengths are always the true ones.
+- Each word's score is rounded to six places, so scores are equal exactly when they print alike.
+- Article numbers are whole numbers from 0. A file that uses one twice is refused, even if one of
+  the two articles is archived.
+- Blank lines in either file are skipped. An unknown field in a saved query is refused.
+- A good answer's ranks are among all the matches, whatever `--top` is. One that's listed twice for
+  a query counts once. One that's archived, unknown or has none of the words counts as not found.
+- Good answers that move down don't change the exit code.
