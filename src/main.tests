@@ -1,5 +1,6 @@
 // These tests run the real main, and the real Go module, on a simulated machine.
 import server/scenarios { CommandResult, run_command, write_file }
+import ./old_search { OldHit, OldIndex }
 
 const articles = """
   \{"number": 2, "title": "VPN", "body": "help", "archived": false, "author": "Ann"}
@@ -163,5 +164,31 @@ test "the summary counts each direction" with scenarios {
     expect compare_swapping(`{"query": "vpn", "good": [1]}`).stdout
       .ends_with("0 moved up, 1 moved down, 0 stayed, 0 not found.\n")
     expect compare_swapping("") == printed("The top 10 changed for 0 of 0 queries.")
+  })
+}
+
+test "compare stops with 1 at a query that the old module ranks differently" with scenarios {
+  queries = """
+    \{"query": "printers"}
+    \{"query": "vpn"}
+    \{"query": "travel"}
+    """
+  first = OldHit { number: 1, millionths: 1961658 }
+  second = OldHit { number: 2, millionths: 1852210 }
+  with_tool(() => {
+    OldIndex.search.answer_next([OldHit { number: 4, millionths: 1961658 }])
+
+    // The real answer is [first, second].
+    OldIndex.search.answer_next(each([second, first], [first], [first, second, second], []))
+    expect compare_swapping(queries, each("", "--brief --top 1")) == CommandResult {
+      exit_code: 1,
+      stdout: """
+        == printers
+        old  new  old score  new score  article  title
+          1    1   1.961658   0.962087       #4  Printers
+        """
+        + "\n\n",
+      stderr: "truelengths: the compatibility settings don't give the old ranking for: vpn\n",
+    }
   })
 }

@@ -16,3 +16,8 @@ test "$code" = 2
 code=0
 "$PROGRAM" search articles vpn > /dev/full 2> err || code=$?
 test "$code" = 3
+
+echo '{"query": "vpn"}' > queries
+code=0
+"$PROGRAM" compare articles queries > /dev/full 2> err || code=$?
+test "$code" = 3
