@@ -1,6 +1,8 @@
 // These tests run the real main, and the real Go module, on a simulated machine.
+import json
 import server/scenarios { CommandResult, run_command, write_file }
 import ./old_search { OldHit, OldIndex }
+import ./samples { article }
 
 const articles = """
   \{"number": 2, "title": "VPN", "body": "help", "archived": false, "author": "Ann"}
@@ -190,5 +192,57 @@ test "compare stops with 1 at a query that the old module ranks differently" wit
         + "\n\n",
       stderr: "truelengths: the compatibility settings don't give the old ranking for: vpn\n",
     }
+  })
+}
+
+// Articles 1 to 3 get shorter, but their lengths share a code. So do those of 6 and 7.
+fn compare_reordered(query: Str, options: Str = "") -> Text {
+  listed = [
+    article(1, "x", "vpn" + " x".repeat(70)),
+    article(2, "x", "vpn" + " x".repeat(67)),
+    article(3, "x", "vpn" + " x".repeat(63)),
+    article(4, "reset", "x x x"),
+    article(5, "x", "reset reset reset"),
+    article(6, "leave", "x ".repeat(71)),
+    article(7, "leave", "x ".repeat(64)),
+  ]
+  write_file("reordered", listed.map(one => json.encode(one)).join("\n"))
+  write_file("queries", "\{\"query\": \"{query}\"}")
+  outcome = run_command("compare reordered queries {options}".trim())
+  expect outcome.exit_code == 0 and outcome.stderr == ""
+  outcome.stdout
+}
+
+fn swap_lines(report: Str) -> List<Str> { report.lines().filter(line => line.contains(" passed ")) }
+
+test "compare prints every swap that --top lets in" with scenarios {
+  with_tool(() => {
+    expect swap_lines(compare_reordered("vpn")) == [
+      "#3 passed #2. Enough alone: true lengths.",
+      "#3 passed #1. Enough alone: true lengths.",
+      "#2 passed #1. Enough alone: true lengths.",
+    ]
+    expect swap_lines(compare_reordered("vpn", "--top 1"))
+      == ["#3 passed #1. Enough alone: true lengths."]
+  })
+}
+
+test "--lengths is obeyed" with scenarios {
+  with_tool(() => {
+    expect swap_lines(compare_reordered("vpn", "--lengths coded")).is_empty()
+    expect compare_reordered("vpn", "--lengths exact") == compare_reordered("vpn")
+    expect compare_reordered("vpn", "--lengths coded --fields separate")
+      == compare_reordered("vpn", "--compat")
+  })
+}
+
+test "a swap is blamed on the changes that are enough for it, by name" with scenarios {
+  with_tool(() => {
+    expect swap_lines(compare_reordered("reset", "--fields separate --title-weight 0.5"))
+      == ["#5 passed #4. Enough alone: the title weight."]
+    expect swap_lines(compare_reordered("reset", "--title-weight 0.5"))
+      == ["#5 passed #4. Enough alone: combined fields, or the title weight."]
+    expect swap_lines(compare_reordered("leave"))
+      == ["#7 passed #6. No one change is enough for that."]
   })
 }
