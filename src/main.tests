@@ -1,8 +1,11 @@
 // These tests run the real main, and the real Go module, on a simulated machine.
 import json
+import random
 import server/scenarios { CommandResult, run_command, write_file }
+import ./catalog { Article }
+import ./model { Query, Rules }
 import ./old_search { OldHit, OldIndex }
-import ./samples { article }
+import ./samples { Draft, Word, article, articles_of, text_of }
 
 const articles = """
   \{"number": 2, "title": "VPN", "body": "help", "archived": false, "author": "Ann"}
@@ -245,4 +248,86 @@ test "a swap is blamed on the changes that are enough for it, by name" with scen
     expect swap_lines(compare_reordered("leave"))
       == ["#7 passed #6. No one change is enough for that."]
   })
+}
+
+// Each way to choose the scoring, with what README.md says that it means.
+const scorings: List<(Text, Rules)> = [
+  ("", Rules { is_coded: false, is_separate: false, title_weight: 2.0 }),
+  ("--compat", model.old_rules),
+  ("--lengths coded", Rules { is_coded: true, is_separate: false, title_weight: 2.0 }),
+  ("--fields separate", Rules { is_coded: false, is_separate: true, title_weight: 2.0 }),
+  ("--title-weight 0.001", Rules { is_coded: false, is_separate: false, title_weight: 0.001 }),
+  (
+    "--lengths coded --fields separate --title-weight 1000",
+    Rules { is_coded: true, is_separate: true, title_weight: 1000.0 },
+  ),
+  (
+    "--lengths exact --fields combined --title-weight 0.7",
+    Rules { is_coded: false, is_separate: false, title_weight: 0.7 },
+  ),
+]
+
+fn expect_model_output(listed: [Article], queries: [Query], scoring: Size, top: Int?) {
+  (chosen, rules) = scorings[scoring]
+  options = if top is some(count) { "{chosen} --top {count}" } else { chosen }
+  write_file("listed", listed.map(one => json.encode(one)).join("\n"))
+  write_file("queries", queries.map(saved => json.encode(saved)).join("\n"))
+  for saved in queries {
+    expect run_command("search listed '{saved.query}' {options}")
+      == CommandResult { stdout: model.search_report(listed, saved.query, rules, top else 10) }
+  }
+
+  brief = model.compare_report(listed, queries, rules, top else 10, is_brief: true)
+  expect run_command("compare listed queries --brief {options}") == CommandResult { stdout: brief }
+  whole = model.compare_report(listed, queries, rules, top else 10, is_brief: false)
+  expect run_command("compare listed queries {options}") == CommandResult { stdout: whole }
+}
+
+// The words and good answers of a few queries. Each query costs a run of the program.
+type Asked = List<(List<Word>, List<u8>)> where it.size <= 3
+
+test "both commands print what a plain model does" (
+  drafts: List<Draft>,
+  asked: Asked,
+  choice: u8,
+  top: Top?,
+) with scenarios {
+  queries = asked.map(((words, good)) => Query {
+    query: text_of(words),
+    good: good.map(number => Int(number)),
+  })
+
+  scoring = each(0..scorings.size)
+  with_tool(() => {
+    _ = expect_model_output(articles_of(drafts), queries, scoring, top)
+  })
+}
+
+// Generated lists are mostly too short for a swap to cross the tenth place.
+test "they do when there are more matches than --top, and many swaps and ties" with scenarios {
+  var rng = random.new(1)
+  drafts = List.filled_by(24, position => Draft {
+    number: u8(position * 7 % 24),
+    title: rng.sample(Word.all, rng.below(3)),
+    body: List.filled_by(rng.below(5), _ => Word.all[rng.below(4)]),
+    title_padding: 17 * rng.below(2),
+    body_padding: 32 + rng.below(8),
+    is_archived: position % 6 == 0,
+  })
+
+  twins = drafts[..4].map(draft => Draft { ..draft, number: 60 - draft.number })
+  good = List.filled_by(26, number => number)
+  queries = ["vpn", "the leave reset the", "pad absent"].map(query => Query { query, good })
+  listed = articles_of(twins + drafts)
+
+  // The sample is only of use if each --top below lets in more swaps.
+  swap_counts = [3, 10, 12].map(top => {
+    swap_lines(model.compare_report(listed, queries, scorings[0].1, top, is_brief: false)).size
+  })
+
+  expect 0 < swap_counts[0] < swap_counts[1] < swap_counts[2]
+
+  scoring = each(0..scorings.size)
+  top: Int? = each(none, 3, 12)
+  with_tool(() => expect_model_output(listed, queries, scoring, top))
 }
