@@ -15,8 +15,15 @@ pub data DuplicateNumber { number: Number }
 pub type Catalog { pub readonly live: List<Article> = [], statuses: Map<Number, Status> = Map() }
   claim every article in @live { not article.is_archived }
   claim every article in @live { @statuses.get(article.number) is some(:live(_)) }
+  // `live` has each live article once, so its size is the number of live articles.
+  claim @live.all_distinct(article => article.number)
+  claim @live.size == @statuses.values().count(status => status is :live(_))
 
-pub fn Catalog.new() -> Catalog { Catalog {} }
+pub fn Catalog.new() -> Catalog {
+  claim result.live.is_empty()
+
+  Catalog {}
+}
 
 pub fn Catalog.add(edit self, take article: Article) {
   // Each live article is kept, and an archived one changes nothing that a search reads.

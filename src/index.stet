@@ -10,22 +10,29 @@ pub type Index {
   lengths: List<Counts>,  // These are in the order of `catalog.live`.
   averages: Averages,
 }
+  claim identical(@averages, averages_of(@lengths))
 
 pub fn Index.new(take catalog: Catalog) -> Index {
   // The old module counts only live articles, so no other can affect a rarity or an average.
   claim before OldIndex.add(_, added) { not added.is_archived }
-  claim result.catalog.live == (old catalog).live
+  claim OldIndex.add.calls.map(call => call.args.article) == (old catalog).live
+  claim before OldIndex.true_lengths(_) { OldIndex.add.calls.size == (old catalog).live.size }
+  claim last OldIndex.true_lengths returned lengths and result.lengths == lengths
+  claim identical(result.catalog, old catalog)
 
   var counted = OldIndex.new()
   for article in catalog.live { counted.add(article) }
 
   lengths = counted.true_lengths()
-  averages = Averages {
+  averages = averages_of(lengths)
+  Index { catalog, counted, lengths, averages }
+}
+
+fn averages_of(lengths: [Counts]) -> Averages {
+  Averages {
     title: average(lengths, length => length.title),
     body: average(lengths, length => length.body),
   }
-
-  Index { catalog, counted, lengths, averages }
 }
 
 fn average(lengths: [Counts], field: fn(Counts) -> Int) -> F64 {
@@ -35,6 +42,20 @@ fn average(lengths: [Counts], field: fn(Counts) -> Int) -> F64 {
 // Finds each live article that has any of the query's words. A repeated word counts once.
 pub fn Index.find(self, query: Str) -> Found {
   claim every matched in result.matches { @catalog.has_live(matched.number) }
+
+  // A rarity comes from the old module's counts of the word and the number of live articles, and
+  // an average from their lengths.
+  claim every term in result.terms {
+    any OldIndex.postings(_, word) returned postings {
+      word == term.word
+        and identical(
+          term.rarity,
+          Rarity.of(postings.map(posting => posting.counts), @catalog.live.size),
+        )
+    }
+  }
+
+  claim identical(result.averages, @averages)
 
   var terms = List<Term>()
   var uses = List.filled(@catalog.live.size, List<Use>())
