@@ -42,6 +42,11 @@ fn average(lengths: [Counts], field: fn(Counts) -> Int) -> F64 {
 // Finds each live article that has any of the query's words. A repeated word counts once.
 pub fn Index.find(self, query: Str) -> Found {
   claim every matched in result.matches { @catalog.has_live(matched.number) }
+  claim result.matches.all_distinct(matched => matched.number)
+  claim looked_up(query)
+  claim every position, article in @catalog.live {
+    result.matches.any(matched => matched.number == article.number) == is_listed(position)
+  }
 
   // A rarity comes from the old module's counts of the word and the number of live articles, and
   // an average from their lengths.
@@ -59,14 +64,43 @@ pub fn Index.find(self, query: Str) -> Found {
 
   var terms = List<Term>()
   var uses = List.filled(@catalog.live.size, List<Use>())
-  for word in Set.of(OldSearch.words(query)) {
+  words = Set.of(OldSearch.words(query)).keys()
+  for done, word in words {
+    invariant every earlier in words[..done] {
+      any OldIndex.postings(_, asked) returned _ { asked == earlier }
+    }
+
+    invariant every OldIndex.postings(_, asked) returned _ { words.has(asked) }
+    invariant every position, own in uses { (own.size > 0) == is_listed(position) }
+
+    spec earlier_uses = uses
     postings = @counted.postings(word)
-    for posting in postings {
+    for at, posting in postings {
+      invariant uses.size == earlier_uses.size
+      invariant every position, own in uses {
+        (own.size > 0)
+          == (earlier_uses[position].size > 0
+            or postings[..at].any(seen => seen.position == position))
+      }
+
       uses[posting.position].push(Use { term: terms.size, counts: posting.counts })
     }
 
     rarity = Rarity.of(postings.map(posting => posting.counts), @catalog.live.size)
     terms.push(Term { word, rarity })
+  }
+
+  Found { terms, averages: @averages, matches: @matches(uses) }
+}
+
+// Takes each live article's uses of the terms, and keeps the articles that have some.
+fn Index.matches(self, take uses: List<List<Use>>) -> List<Match> {
+  proved require uses.size == @catalog.live.size
+
+  claim every matched in result { @catalog.has_live(matched.number) }
+  claim result.all_distinct(matched => matched.number)
+  claim every position, article in @catalog.live {
+    result.any(matched => matched.number == article.number) == ((old uses)[position].size > 0)
   }
 
   var matches = List<Match>()
@@ -76,14 +110,39 @@ pub fn Index.find(self, query: Str) -> Found {
     matches.push(Match { number: article.number, lengths: @lengths[position], uses: own_uses })
   }
 
-  Found { terms, averages: @averages, matches }
+  matches
 }
 
 pub fn Index.search(self, query: Str, settings: Settings) -> List<Hit> {
   claim is_ranked(result)
   claim every hit in result { @catalog.has_live(hit.number) }
 
+  // The results are the articles that the old module lists for the query's words, once each.
+  claim result.all_distinct(hit => hit.number)
+  claim looked_up(query)
+  claim every position, article in @catalog.live {
+    result.any(hit => hit.number == article.number) == is_listed(position)
+  }
+
   @find(query).rank(settings)
+}
+
+// The old module was asked about each of the query's words, and about no other.
+pub spec fn looked_up(query: Str) -> Bool {
+  any OldSearch.words(text) returned words {
+    text == query
+      and (every word in words {
+        any OldIndex.postings(_, asked) returned _ { asked == word }
+      })
+      and (every OldIndex.postings(_, asked) returned _ { words.has(asked) })
+  }
+}
+
+// It listed the live article at this position for one of them.
+pub spec fn is_listed(position: Int) -> Bool {
+  any OldIndex.postings(_, _) returned postings {
+    any posting in postings { posting.position == position }
+  }
 }
 
 // Returns the old module's own ranking.

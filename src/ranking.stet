@@ -34,6 +34,9 @@ pub fn Found.rank(self, settings: Settings) -> List<Hit> {
   }
 
   claim every article in @matches { result.has(@hit(article, settings)) }
+  claim if @matches.all_distinct(article => article.number) {
+    result.all_distinct(hit => hit.number)
+  }
 
   in_order(@matches.map(article => @hit(article, settings)))
 }
