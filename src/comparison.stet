@@ -1,6 +1,6 @@
 // Compares the old ranking of a query with the new one.
 import ./catalog { Number }
-import ./index { Index }
+import ./index { Index, is_listed, looked_up }
 import ./ranking { Found, Hit }
 import ./scoring { Score, Settings, compatible }
 
@@ -12,7 +12,27 @@ pub data Move { number: Number, before: Place, after: Place }
 // `riser` came after `faller`, and now comes before it.
 pub data Swap { riser: Move, faller: Move }
 
-pub data Comparison { found: Found, settings: Settings, moves: List<Move> }
+pub type Comparison {
+  pub readonly found: Found,
+  pub readonly settings: Settings,
+  pub readonly moves: List<Move>,
+}
+  // Each article has one move, and the moves are in the new order.
+  claim @moves.all_distinct(move => move.number)
+  claim every position, move in @moves { move.after.rank == position + 1 }
+
+  // Both ranks go by falling score, and then by article number.
+  claim every move in @moves {
+    every other in @moves {
+      in_rank_order(move.number, move.after, other.number, other.after)
+        and in_rank_order(move.number, move.before, other.number, other.before)
+    }
+  }
+
+spec fn in_rank_order(number: Int, place: Place, other_number: Int, other: Place) -> Bool {
+  (place.rank < other.rank)
+    == (place.score > other.score or (place.score == other.score and number < other_number))
+}
 
 // The compatibility settings didn't give the old module's ranking.
 pub data Disagreement { query: Text }
@@ -22,12 +42,50 @@ pub fn Comparison.of(index: Index, query: Str, settings: Settings) -> Comparison
     every move in result.moves { index.catalog.has_live(move.number) }
   }
 
+  // It has the same articles as a search.
+  claim looked_up(query)
+  claim if succeeds {
+    every position, article in index.catalog.live {
+      result.moves.any(move => move.number == article.number) == is_listed(position)
+    }
+  }
+
+  // The old places are the old module's own, and the compatibility settings gave just the same.
+  claim if succeeds {
+    any Index.old_hits(_, asked) returned hits {
+      asked == query
+        and hits == result.found.rank(compatible)
+        and hits.size == result.moves.size
+        and every move in result.moves { is_at(hits, move.number, move.before) }
+    }
+  }
+
+  claim if fails {
+    any Index.find(_, _) returned found {
+      any Index.old_hits(_, _) returned hits { found.rank(compatible) != hits }
+    }
+  }
+
+  // The scores are those that `explanation.shares` adds up to.
+  claim if succeeds {
+    identical(result.settings, settings) and every article in result.found.matches {
+      any move in result.moves {
+        move.number == article.number
+          and move.before.score == result.found.hit(article, compatible).score
+          and move.after.score == result.found.hit(article, settings).score
+      }
+    }
+  }
+
   found = index.find(query)
   old_hits = index.old_hits(query)
 
   // Old scores are explained with the compatibility settings, which is only honest if they agree.
   if found.rank(compatible) != old_hits { fail Disagreement { query } }
-  all_moves = moves(old_hits, found.rank(settings))
+  new_hits = found.rank(settings)
+  all_moves = moves(old_hits, new_hits)
+  prove every position, hit in new_hits { all_moves[position].number == hit.number }
+  prove every article in found.matches { all_moves.any(move => move.number == article.number) }
   Comparison { found, settings, moves: all_moves }
 }
 
