@@ -132,6 +132,8 @@ pub fn Move.is_shown(self, top: Int) -> Bool { @before.rank <= top or @after.ran
 // Finds the swaps that someone who reads the first `top` results would notice: an article that's
 // among them now has passed one that was among them before.
 pub fn swaps(all_moves: [Move], top: Int) -> List<Swap> {
+  proved require all_moves.all_distinct(move => move.number)
+
   claim every swap in result {
     all_moves.has(swap.riser)
       and all_moves.has(swap.faller)
@@ -139,14 +141,22 @@ pub fn swaps(all_moves: [Move], top: Int) -> List<Swap> {
   }
 
   claim every riser in all_moves { has_swaps(result, riser, all_moves, top) }
+  claim result.all_distinct(swap => (swap.riser.number, swap.faller.number))
 
   fallers = all_moves.filter(move => move.before.rank <= top)
   var found = List<Swap>()
   for position, riser in all_moves {
+    invariant every swap in found { all_moves[..position].has(swap.riser) }
+
     if riser.after.rank > top { continue }
     for at, faller in fallers {
       invariant every done in all_moves[..position] { has_swaps(found, done, fallers, top) }
       invariant has_swaps(found, riser, fallers[..at], top)
+      invariant found.all_distinct(swap => (swap.riser.number, swap.faller.number))
+      invariant every swap in found {
+        all_moves[..position].has(swap.riser)
+          or (swap.riser == riser and fallers[..at].has(swap.faller))
+      }
 
       if riser.has_passed(faller) { found.push(Swap { riser, faller }) }
     }

@@ -67,9 +67,27 @@ pub fn summary(query_count: Int, changed_count: Int, top: Int, verdicts: [Verdic
 
 // Passes on one swap's explanation at a time, since a large `top` can give very many.
 pub fn each_swap<E>(compared: Comparison, top: Int, add: fn(Text) fails E) {
+  // It explains each swap once, and nothing else.
+  claim before word_table(_, swap, riser, faller) {
+    last comparison.swaps(all_moves, limit) returned swaps
+      and all_moves == compared.moves
+      and limit == top
+      and swaps.get(word_table.calls.size) == swap
+      and riser.number == swap.riser.number
+      and faller.number == swap.faller.number
+  }
+
+  claim if succeeds {
+    last comparison.swaps returned swaps and word_table.calls.size == swaps.size
+  }
+
   matches = compared.found.matches
   var positions = Map<Int, Size>()
-  for position, article in matches { positions[article.number] = position }
+  for position, article in matches {
+    invariant every number, at in positions { at < position and matches[at].number == number }
+
+    positions[article.number] = position
+  }
 
   for swap in comparison.swaps(compared.moves, top) {
     riser = matches[positions.get(swap.riser.number) else panic("a ranked article matched")]
