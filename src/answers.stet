@@ -23,6 +23,11 @@ pub fn verdict(answer: Number, moves: [Move], catalog: Catalog) -> Verdict {
     :unranked(_) => every move in moves { move.number != answer }
   }
 
+  claim if result is :unranked(reason) {
+    (reason is :unmatched) == catalog.has_live(answer)
+      and (reason is :unknown) == (catalog.status(answer) is none)
+  }
+
   move = moves.first_where(other => other.number == answer)
     else return :unranked(match catalog.status(answer) {
       some(:live(_)) => :unmatched

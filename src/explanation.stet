@@ -1,6 +1,6 @@
 // Explains a swap: what each word gave the two articles, and which change to the scoring did it.
 import ./old_search { Counts }
-import ./ranking { Found, Match }
+import ./ranking { Found, Match, Use }
 import ./scoring { Score, Settings, compatible }
 
 // What one word of the query adds to one article's old and new scores.
@@ -18,6 +18,12 @@ pub fn shares(found: Found, article: Match, settings: Settings) -> List<Share> {
     result.sum(share => share.after) == hit.score
   }
 
+  // Nor is any of it put down to the wrong word.
+  claim every term, share in result {
+    share.before.units == part_of(found, article, article.uses, term, compatible)
+      and share.after.units == part_of(found, article, article.uses, term, settings)
+  }
+
   absent = Share { counts: Counts { title: 0, body: 0 }, before: 0, after: 0 }
   var by_term = List.filled(found.terms.size, absent)
   for position, use in article.uses {
@@ -25,6 +31,10 @@ pub fn shares(found: Found, article: Match, settings: Settings) -> List<Share> {
       == article.uses[..position].sum(done => found.word_score(article, done, compatible))
     invariant by_term.sum(share => share.after)
       == article.uses[..position].sum(done => found.word_score(article, done, settings))
+    invariant every term, share in by_term {
+      share.before.units == part_of(found, article, article.uses[..position], term, compatible)
+        and share.after.units == part_of(found, article, article.uses[..position], term, settings)
+    }
 
     share = by_term[use.term]
     by_term[use.term] = Share {
@@ -35,6 +45,11 @@ pub fn shares(found: Found, article: Match, settings: Settings) -> List<Share> {
   }
 
   by_term
+}
+
+// What these uses of one term add to the article's score.
+spec fn part_of(found: Found, article: Match, uses: [Use], term: Int, settings: Settings) -> Int {
+  uses.sum(use => if use.term == term { found.word_score(article, use, settings).units } else { 0 })
 }
 
 // A way in which the new settings may differ from the old.
@@ -55,8 +70,20 @@ fn Change.alone(self, settings: Settings) -> Settings {
 
 // Returns each change that would cause this swap by itself. There may be none.
 pub fn causes(found: Found, riser: Match, faller: Match, settings: Settings) -> List<Change> {
+  claim result.has(:lengths)
+    == leads(found, riser, faller, Settings { ..compatible, lengths: settings.lengths })
+  claim result.has(:fields)
+    == leads(found, riser, faller, Settings { ..compatible, fields: settings.fields })
+  claim result.has(:title_weight)
+    == leads(found, riser, faller, Settings { ..compatible, title_weight: settings.title_weight })
+
   Change.all.filter(change => {
     trial = change.alone(settings)
     found.hit(riser, trial).is_before(found.hit(faller, trial))
   })
+}
+
+spec fn leads(found: Found, riser: Match, faller: Match, settings: Settings) -> Bool {
+  lead = found.hit(riser, settings).score.units - found.hit(faller, settings).score.units
+  lead > 0 or (lead == 0 and riser.number < faller.number)
 }
