@@ -1,6 +1,6 @@
 // Searches the live articles, with the word counts that the old module makes of them.
 import ./catalog { Catalog }
-import ./old_search { Counts, OldIndex, OldSearch }
+import ./old_search { Counts, OldIndex, OldSearch, Posting }
 import ./ranking { Found, Hit, Match, Term, Use, is_ranked }
 import ./scoring { Averages, Rarity, Score, Settings }
 
@@ -62,6 +62,15 @@ pub fn Index.find(self, query: Str) -> Found {
 
   claim identical(result.averages, @averages)
 
+  // An article is scored by its own length and its own counts.
+  claim every matched in result.matches {
+    any position, article in @catalog.live {
+      article.number == matched.number
+        and @lengths.get(position) == matched.lengths
+        and are_counted(matched.uses, position, result.terms)
+    }
+  }
+
   var terms = List<Term>()
   var uses = List.filled(@catalog.live.size, List<Use>())
   words = Set.of(OldSearch.words(query)).keys()
@@ -72,11 +81,19 @@ pub fn Index.find(self, query: Str) -> Found {
 
     invariant every OldIndex.postings(_, asked) returned _ { words.has(asked) }
     invariant every position, own in uses { (own.size > 0) == is_listed(position) }
+    invariant every position, own in uses { are_counted(own, position, terms) }
 
     spec earlier_uses = uses
     postings = @counted.postings(word)
     for at, posting in postings {
       invariant uses.size == earlier_uses.size
+      invariant every position, own in uses {
+        every use in own {
+          earlier_uses[position].has(use)
+            or (use.term == terms.size and has_posting(postings, position, use.counts))
+        }
+      }
+
       invariant every position, own in uses {
         (own.size > 0)
           == (earlier_uses[position].size > 0
@@ -101,6 +118,14 @@ fn Index.matches(self, take uses: List<List<Use>>) -> List<Match> {
   claim result.all_distinct(matched => matched.number)
   claim every position, article in @catalog.live {
     result.any(matched => matched.number == article.number) == ((old uses)[position].size > 0)
+  }
+
+  claim every matched in result {
+    any position, article in @catalog.live {
+      article.number == matched.number
+        and @lengths.get(position) == matched.lengths
+        and matched.uses == (old uses)[position]
+    }
   }
 
   var matches = List<Match>()
@@ -143,6 +168,20 @@ pub spec fn is_listed(position: Int) -> Bool {
   any OldIndex.postings(_, _) returned postings {
     any posting in postings { posting.position == position }
   }
+}
+
+// Each of these uses is one that it listed for the live article at this position.
+spec fn are_counted(uses: [Use], position: Int, terms: [Term]) -> Bool {
+  every use in uses {
+    use.term < terms.size
+      and any OldIndex.postings(_, word) returned postings {
+        word == terms[use.term].word and has_posting(postings, position, use.counts)
+      }
+  }
+}
+
+spec fn has_posting(postings: [Posting], position: Int, counts: Counts) -> Bool {
+  any posting in postings { posting.position == position and posting.counts == counts }
 }
 
 // Returns the old module's own ranking.

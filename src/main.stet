@@ -47,6 +47,13 @@ Options is cli.Cli {
 }
 
 fn Options.settings(self) -> Settings {
+  claim if @compat { result == scoring.compatible }
+  claim if not @compat {
+    result.lengths == (@lengths else :exact)
+      and result.fields == (@fields else :combined)
+      and result.title_weight == (@title_weight else 2.0)
+  }
+
   base = if @compat { scoring.compatible } else { Settings {} }
   Settings {
     lengths: @lengths else base.lengths,
@@ -62,6 +69,11 @@ fn search(articles: cli.File, query: Str, options: Options) {
 }
 
 fn compare(articles: cli.File, queries: cli.File, options: Options, is_brief: Bool) {
+  // The table and the swaps are for the results that were asked for.
+  claim before Comparison.of(_, _, settings) { settings == options.settings() }
+  claim before report.moves(_, _, top) { top == options.top }
+  claim before report.each_swap(_, top, _) { top == options.top }
+
   saved_queries = input.read_queries(queries)
   index = Index.new(input.read_catalog(articles))
   io.with_stdout(add => {
@@ -97,6 +109,9 @@ fn report_error(exit_code: u8, message: Str) -> u8 {
 }
 
 fn main() -> u8 {
+  // A disagreement with the old module never goes unnoticed.
+  claim if Comparison.of failed _ { result == 1 }
+
   options = cli.read<Options>("truelengths") catch e { return cli.report(e) }
   run(options) catch e {
     return match e {
