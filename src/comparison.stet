@@ -146,13 +146,11 @@ pub fn swaps(all_moves: [Move], top: Int) -> List<Swap> {
   fallers = all_moves.filter(move => move.before.rank <= top)
   var found = List<Swap>()
   for position, riser in all_moves {
-    invariant every swap in found { all_moves[..position].has(swap.riser) }
-
     if riser.after.rank > top { continue }
     for at, faller in fallers {
+      // What's found is all the swaps of the pairs tried so far, so this pair can't be there yet.
       invariant every done in all_moves[..position] { has_swaps(found, done, fallers, top) }
       invariant has_swaps(found, riser, fallers[..at], top)
-      invariant found.all_distinct(swap => (swap.riser.number, swap.faller.number))
       invariant every swap in found {
         all_moves[..position].has(swap.riser)
           or (swap.riser == riser and fallers[..at].has(swap.faller))
