@@ -70,6 +70,20 @@ test "a mistake in the articles is reported with its line" with scenarios {
   })
 }
 
+test "an article that isn't plainly live or archived is refused" with scenarios {
+  with_tool(() => {
+    for (unclear, problem) in [
+      (`true, "archived": false`, "appears twice"),
+      ("null", "is null"),
+      (`"true"`, "must be true or false"),
+      ("1", "must be true or false"),
+    ] {
+      write_file("unclear", articles.replace("true", unclear))
+      expect run_command("search unclear vpn") == refused("unclear:3: \"archived\": {problem}")
+    }
+  })
+}
+
 test "damaged articles are searched or refused" (position: u16, new_byte: u8?) with scenarios {
   var damaged = copy articles.bytes
   at = Int(position) % damaged.size
@@ -273,7 +287,8 @@ fn expect_model_output(listed: [Article], queries: [Query], scoring: Size, top: 
   write_file("listed", listed.map(one => json.encode(one)).join("\n"))
   write_file("queries", queries.map(saved => json.encode(saved)).join("\n"))
   for saved in queries {
-    expect run_command("search listed '{saved.query}' {options}")
+    // Each word is an operand of its own. The empty one lets a query have no words.
+    expect run_command("search listed '' {saved.query} {options}")
       == CommandResult { stdout: model.search_report(listed, saved.query, rules, top else 10) }
   }
 

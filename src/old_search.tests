@@ -2,6 +2,9 @@ import ./samples { archived, article }
 
 test "the old module splits words" {
   expect OldSearch.words(" Wi-Fi,\0CAFÉ?") == ["wi", "fi", "café"]
+
+  // A combining mark stays in its word, and isn't merged with its letter.
+  expect OldSearch.words("Cafe\u{301}s 2FA_key") == ["cafe\u{301}s", "2fa", "key"]
 }
 
 test "the old module's counts, true lengths and ranking reach Stet" {
