@@ -186,5 +186,11 @@ spec fn has_posting(postings: [Posting], position: Int, counts: Counts) -> Bool 
 
 // Returns the old module's own ranking.
 pub fn Index.old_hits(self, query: Str) -> List<Hit> {
+  claim any OldIndex.search(_, asked) returned hits {
+    asked == query and result.size == hits.size and every position, hit in hits {
+      result[position].number == hit.number and result[position].score.units == hit.millionths
+    }
+  }
+
   @counted.search(query).map(hit => Hit { number: hit.number, score: Score.units(hit.millionths) })
 }
