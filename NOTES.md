@@ -7,6 +7,9 @@
 - **What are the old module's exact formula and length code?** No old code was given, so
   oldsearch/ was written from SPEC.md's description. If the real one differs, the compatibility
   settings have to follow it.
+- **Is it a swap when both articles enter the top results, or both leave them?** With `--top 2`, if
+  1 2 3 4 becomes 4 3 2 1, the table shows all four, but "4 passed 3" and "2 passed 1" aren't
+  reported. Rule 5 is read as README.md defines a swap: one in the new top passes one in the old.
 
 ## Rules that must always hold
 1. With the compatibility settings on, I get exactly the old order.
@@ -26,6 +29,7 @@
 - With combined fields, the title's weight multiplies both its counts and its length.
 - The one-byte code keeps a length's four highest bits. Average lengths are always the true ones.
 - Each word's score is rounded to six places, so scores are equal exactly when they print alike.
+  With separate fields, each field's is. A rarity is first rounded to a 32-bit float.
 - Article numbers are whole numbers from 0. A file that uses one twice is refused, even if one of
   the two articles is archived.
 - Blank lines in either file are skipped. An unknown field in a saved query is refused.

@@ -69,25 +69,43 @@ compatibility settings didn't give the old ranking, which is a bug.
 
 ## What's proved, and what isn't
 
+Nothing is proved about the Go code, so a rule that says "the Go code" takes its answer as given.
+The proofs are about calls that return, and don't rule out a panic.
+
 **Proved**
-- A search's results are in order of falling score, and equal scores are in order of article number.
-- No article that was read as archived is in a search's results or a comparison's, whatever the Go
-  code returns. None is given to the Go code that counts words, and reading one leaves the list of
-  live articles as it was.
-- Given the two rankings, every swap as defined above is found, and nothing else is.
-- The words' shares of an article's new score add up to it exactly. So do their shares of its score
-  under the compatibility settings.
-- Given the two rankings, a good answer is said to have moved up, moved down or stayed exactly when
-  it did.
+- **Order.** A search's results are in order of falling score, and equal scores are in order of
+  article number. So are a comparison's rows, and its old ranks follow the old scores in that way.
+- **Nothing is missed.** A search or a comparison has each article that the Go code lists for a word
+  of the query, once, and no other. Cutting that list to `--top` is only tested.
+- **Archived articles don't appear.** No article that was read as archived is in a search's results
+  or a comparison's, whatever the Go code returns.
+- **Nor do they count.** Reading one leaves the list of live articles as it was, and the Go code is
+  given exactly that list. A rarity is worked out from the Go code's counts of the word and the
+  number of live articles. Every count and length that's scored or averaged is the Go code's too.
+  That no count is left out of a score, or used twice, is only tested.
+- **Old results.** A comparison's old ranks and scores are the ones that the Go code returned.
+- **Swaps.** Every swap as defined above is found, once, and nothing else is. The report builds one
+  word table for each, for the `--top` that was given. A change is listed as a cause exactly when it
+  would put the two articles in their new order by itself. The wording is only tested.
+- **Explanations.** The words' shares of an article's old and new scores add up exactly to the
+  scores that it was ranked by, and no part of a score is put down to another word.
+- **Good answers.** Given a comparison, a good answer is said to have moved up, moved down or stayed
+  exactly when it did, and otherwise gets the right reason. The totals are only tested.
+- **Options.** The scoring options give the settings in the table above, and `compare` ranks by
+  those. That `search` does is only tested.
 
 **Checked on every run:** `compare` checks that the compatibility settings give the Go module's exact
-order and scores for each saved query, and stops if they don't.
+order and scores for each saved query. It's proved that no comparison is made without passing that
+check, and that the program exits with 1 if it fails. `search --compat` makes no such check.
 
 **Only tested**
 - The compatibility settings agree with the Go module on generated articles, and on 20,000 at once.
-- The new scores are those of a plain BM25, and every live article with a query's word is found.
-- Deleting the archived articles changes no score.
-- Reading the files, passing the rankings on, naming a swap's cause, printing, and all the Go code.
+- The arithmetic of a score: BM25, a rarity, an average and the one-byte code.
+- Deleting the archived articles changes no score. The proofs above don't show that the Go code
+  gives the same counts each time that it gets the same articles.
+- All that both commands print is what a plain model prints (src/model.tests), for generated
+  articles, queries and values of `--top`, and seven mixes of the scoring options.
+- Reading the files and the command line, the other exit codes, and all the Go code.
 
 With 100,000 articles (130 MB), a search took about 9 seconds, nearly all of it to count the words.
 Comparing 1,000 queries took about 45 seconds and 1 GB of memory.
