@@ -86,7 +86,8 @@ The proofs are about calls that return, and don't rule out a panic.
 - **Old results.** A comparison's old ranks and scores are the ones that the Go code returned.
 - **Swaps.** Every swap as defined above is found, once, and nothing else is. The report builds one
   word table for each, for the `--top` that was given. A change is listed as a cause exactly when it
-  would put the two articles in their new order by itself. The wording is only tested.
+  would put the two articles in their new order by itself. That the report prints those tables and
+  causes, and how it words them, is only tested.
 - **Explanations.** The words' shares of an article's old and new scores add up exactly to the
   scores that it was ranked by, and no part of a score is put down to another word.
 - **Good answers.** Given a comparison, a good answer is said to have moved up, moved down or stayed
