@@ -2,7 +2,7 @@
 import ./catalog { Catalog }
 import ./old_search { Counts, OldIndex, OldSearch, Posting }
 import ./ranking { Found, Hit, Match, Term, Use, is_ranked }
-import ./scoring { Averages, Rarity, Score, Settings }
+import ./scoring { Averages, Rarity, Score, Settings, compatible }
 
 pub type Index {
   pub readonly catalog: Catalog,
@@ -147,6 +147,11 @@ pub fn Index.search(self, query: Str, settings: Settings) -> List<Hit> {
   claim looked_up(query)
   claim every position, article in @catalog.live {
     result.any(hit => hit.number == article.number) == is_listed(position)
+  }
+
+  // The compatibility settings never give any ranking but the old module's.
+  claim if settings == compatible {
+    any Index.old_hits(_, asked) returned hits { asked == query and result == hits }
   }
 
   @find(query).rank(settings)

@@ -1,6 +1,5 @@
 import ./catalog { Article }
 import ./samples { Draft, Word, archived, article, articles_of, index_of, text_of }
-import ./scoring { compatible }
 
 fn search(articles: [Article], query: Str, settings: Settings = Settings {}) -> List<Hit> {
   index_of(articles).search(query, settings)
