@@ -53,10 +53,11 @@ pub fn Index.find(self, query: Str) -> Found {
   claim every term in result.terms {
     any OldIndex.postings(_, word) returned postings {
       word == term.word
-        and identical(
-          term.rarity,
-          Rarity.of(postings.map(posting => posting.counts), @catalog.live.size),
-        )
+        and any Rarity.of(holders, article_count) returned rarity {
+          holders == postings.map(posting => posting.counts)
+            and article_count == @catalog.live.size
+            and identical(term.rarity, rarity)
+        }
     }
   }
 

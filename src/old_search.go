@@ -1,11 +1,17 @@
 // The Go side of old_search.stet. stet adds its types and a main function to this package.
 package main
 
-import "truelengths/oldsearch"
+import (
+	"math"
+
+	"truelengths/oldsearch"
+)
 
 type OldIndex struct{ index oldsearch.Index }
 
 func Words(text string) []string { return oldsearch.Words(text) }
+
+func Ln(x float64) float64 { return math.Log(x) }
 
 func NewOldIndex() *OldIndex { return &OldIndex{} }
 

@@ -14,6 +14,7 @@ pub foreign type OldIndex
 
 pub port OldSearch {
   words(text: Str) readonly -> List<Text>
+  ln(x: F64) readonly -> F64  // The logarithm that it uses for a word's rarity.
   OldIndex.new() -> OldIndex
   OldIndex.add(edit self, article: Article)
   OldIndex.postings(self, word: Str) readonly -> List<Posting>

@@ -1,5 +1,5 @@
 // BM25: what one word adds to one article's score.
-import ./old_search { Counts }
+import ./old_search { Counts, OldSearch }
 
 // Each word's score is rounded once, so that totals are exact. They don't depend on the order of
 // the words, and two scores that are printed alike really are equal.
@@ -38,11 +38,11 @@ pub fn Rarity.of(holders: [Counts], article_count: Size) -> Rarity {
   }
 }
 
-// The result is rounded to an F32, as the old module's is. That also hides any difference in the
-// last bit of the two languages' logarithms.
+// The result is rounded to an F32, as the old module's is. The logarithm has to be Go's, since
+// Stet's may differ in its last bit, and that can change which F32 is nearest.
 fn rarity(holder_count: Int, article_count: Int) -> F64 {
   holders = F64(holder_count)
-  F64(F32((1.0 + (F64(article_count) - holders + 0.5) / (holders + 0.5)).ln()))
+  F64(F32(OldSearch.ln(1.0 + (F64(article_count) - holders + 0.5) / (holders + 0.5))))
 }
 
 // Returns a length as it comes back from the old one-byte code, which keeps its four highest bits.
