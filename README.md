@@ -92,12 +92,13 @@ The proofs are about calls that return, and don't rule out a panic.
   scores that it was ranked by, and no part of a score is put down to another word.
 - **Good answers.** Given a comparison, a good answer is said to have moved up, moved down or stayed
   exactly when it did, and otherwise gets the right reason. The totals are only tested.
-- **Options.** The scoring options give the settings in the table above, and `compare` ranks by
-  those. That `search` does is only tested.
+- **Options.** The scoring options give the settings in the table above, and both commands
+  rank by those.
 
 **Checked on every run:** `compare` checks that the compatibility settings give the Go module's exact
-order and scores for each saved query. It's proved that no comparison is made without passing that
-check, and that the program exits with 1 if it fails. `search --compat` makes no such check.
+order and scores for each saved query, and so does a `search` with those settings. It's proved that
+neither gives a query's results without passing that check, and that the program exits with 1 if it
+fails.
 
 **Only tested**
 - The compatibility settings agree with the Go module on generated articles, and on 20,000 at once.

@@ -1,6 +1,6 @@
 // Compares the old ranking of a query with the new one.
 import ./catalog { Number }
-import ./index { Index, is_listed, looked_up }
+import ./index { Disagreement, Index, is_listed, looked_up }
 import ./ranking { Found, Hit }
 import ./scoring { Score, Settings, compatible }
 
@@ -33,9 +33,6 @@ spec fn in_rank_order(number: Int, place: Place, other_number: Int, other: Place
   (place.rank < other.rank)
     == (place.score > other.score or (place.score == other.score and number < other_number))
 }
-
-// The compatibility settings didn't give the old module's ranking.
-pub data Disagreement { query: Text }
 
 pub fn Comparison.of(index: Index, query: Str, settings: Settings) -> Comparison {
   claim if succeeds {

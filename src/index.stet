@@ -139,23 +139,39 @@ fn Index.matches(self, take uses: List<List<Use>>) -> List<Match> {
   matches
 }
 
+// The compatibility settings didn't give the old module's ranking.
+pub data Disagreement { query: Text }
+
 pub fn Index.search(self, query: Str, settings: Settings) -> List<Hit> {
-  claim is_ranked(result)
-  claim every hit in result { @catalog.has_live(hit.number) }
+  claim if succeeds { is_ranked(result) }
+  claim if succeeds {
+    every hit in result { @catalog.has_live(hit.number) }
+  }
 
   // The results are the articles that the old module lists for the query's words, once each.
-  claim result.all_distinct(hit => hit.number)
+  claim if succeeds { result.all_distinct(hit => hit.number) }
   claim looked_up(query)
-  claim every position, article in @catalog.live {
-    result.any(hit => hit.number == article.number) == is_listed(position)
+  claim if succeeds {
+    every position, article in @catalog.live {
+      result.any(hit => hit.number == article.number) == is_listed(position)
+    }
   }
 
   // The compatibility settings never give any ranking but the old module's.
-  claim if settings == compatible {
+  claim if succeeds and settings == compatible {
     any Index.old_hits(_, asked) returned hits { asked == query and result == hits }
   }
 
-  @find(query).rank(settings)
+  claim if fails {
+    settings == compatible
+      and any Index.find(_, _) returned found {
+        any Index.old_hits(_, _) returned hits { found.rank(settings) != hits }
+      }
+  }
+
+  ranked = @find(query).rank(settings)
+  if settings == compatible and ranked != @old_hits(query) { fail Disagreement { query } }
+  ranked
 }
 
 // The old module was asked about each of the query's words, and about no other.

@@ -6,8 +6,8 @@ import cli
 import io
 import system
 import ./answers { Verdict }
-import ./comparison { Comparison, Disagreement }
-import ./index { Index }
+import ./comparison { Comparison }
+import ./index { Disagreement, Index }
 import ./input { BadInput }
 import ./report
 import ./scoring { Fields, Lengths, Settings, TitleWeight }
@@ -63,6 +63,8 @@ fn Options.settings(self) -> Settings {
 }
 
 fn search(articles: cli.File, query: Str, options: Options) {
+  claim before Index.search(_, _, settings) { settings == options.settings() }
+
   index = Index.new(input.read_catalog(articles))
   hits = index.search(query, options.settings())
   io.write_stdout(report.results(index.catalog, hits.first_items(options.top)))
@@ -110,7 +112,7 @@ fn report_error(exit_code: u8, message: Str) -> u8 {
 
 fn main() -> u8 {
   // A disagreement with the old module never goes unnoticed.
-  claim if Comparison.of failed _ { result == 1 }
+  claim if Index.search failed _ or Comparison.of failed _ { result == 1 }
 
   options = cli.read<Options>("truelengths") catch e { return cli.report(e) }
   run(options) catch e {

@@ -212,6 +212,23 @@ test "compare stops with 1 at a query that the old module ranks differently" wit
   })
 }
 
+test "search prints nothing if the old settings don't give the old ranking" with scenarios {
+  options = each("--compat", "--lengths coded --fields separate")
+  first = OldHit { number: 2, millionths: 1386294 }
+  second = OldHit { number: 1, millionths: 693147 }
+  with_tool(() => {
+    OldIndex.search.answer_next([first, second])
+    expect run_command("search articles vpn {options}").exit_code == 0
+
+    off_by_a_millionth = OldHit { ..second, millionths: 693148 }
+    OldIndex.search.answer_next(each([second, first], [first], [first, off_by_a_millionth]))
+    expect run_command("search articles vpn {options}") == CommandResult {
+      exit_code: 1,
+      stderr: "truelengths: the compatibility settings don't give the old ranking for: vpn\n",
+    }
+  })
+}
+
 // Articles 1 to 3 get shorter, but their lengths share a code. So do those of 6 and 7.
 fn compare_reordered(query: Str, options: Str = "") -> Text {
   listed = [
