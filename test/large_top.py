@@ -1,10 +1,12 @@
 #!/usr/bin/env python3
 """Checks that swaps cost only as much as those that are printed, however large --top is."""
 import os
+import random
 import signal
 import subprocess
 
 article_count = 60_000
+query_count = 3
 
 
 def save_articles(is_long):
@@ -43,9 +45,30 @@ def expect_cheap(swap_count, *options):
 
 
 with open("queries", "w") as file:
-    file.write('{"query": "vpn"}\n' * 3)
+    file.write('{"query": "vpn"}\n' * query_count)
 
 # All the others pass the first 200, which is 12 million swaps, or none with --compat.
 save_articles(lambda number: number < 200)
 expect_cheap(0, "--top", "1000000", "--compat")
 expect_cheap(1000, "--top", "1000000")
+
+# A few articles fall or rise, by a few places or by very many.
+rng = random.Random(1)
+for long_ones in [
+    {0},
+    set(range(article_count - 1)),
+    set(rng.sample(range(article_count), 20)),
+    set(range(article_count)) - set(rng.sample(range(article_count), 20)),
+    set(rng.sample(range(article_count - 20, article_count), 10)),
+]:
+    save_articles(lambda number: number in long_ones)
+    long_so_far, passed_counts = 0, []
+    for number in range(article_count):
+        if number in long_ones:
+            long_so_far += 1
+        else:
+            passed_counts.append(long_so_far)
+    for top in [article_count, rng.randrange(article_count // 2, article_count)]:
+        in_old_top = sum(number < top for number in long_ones)
+        swap_count = sum(min(passed, in_old_top) for passed in passed_counts[:top])
+        expect_cheap(min(query_count * swap_count, 1000), "--top", str(top))
