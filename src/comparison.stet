@@ -127,46 +127,93 @@ spec fn is_at(hits: [Hit], number: Int, place: Place) -> Bool {
 pub fn Move.is_shown(self, top: Int) -> Bool { @before.rank <= top or @after.rank <= top }
 
 // Finds the swaps that someone who reads the first `top` results would notice: an article that's
-// among them now has passed one that was among them before.
-pub fn swaps(all_moves: [Move], top: Int) -> List<Swap> {
-  proved require all_moves.all_distinct(move => move.number)
+// among them now has passed one that was among them before. There can be far more swaps than
+// articles, so it gives those of one riser at a time, and skips the pairs that didn't swap.
+pub type SwapFinder {
+  pub readonly moves: [Move],
+  pub readonly top: Int,
+  pub readonly done: Size,  // How many of the moves have had their turn as the riser.
+  waiting: List<Move>,      // The old top results that haven't, with the best old rank last.
+}
+  claim every position, move in @moves { move.after.rank == position + 1 }
+  claim @done <= @moves.size
+  claim every move in @waiting {
+    @moves.has(move) and move.before.rank <= @top and move.after.rank > @done
+  }
 
+  claim every move in @moves {
+    if move.before.rank <= @top and move.after.rank > @done { @waiting.has(move) }
+  }
+
+  claim @waiting.all_distinct(move => move.after.rank)
+  claim every later in 0..@waiting.size {
+    every earlier in 0..later { @waiting[earlier].before.rank >= @waiting[later].before.rank }
+  }
+
+pub fn SwapFinder.new(all_moves: [Move], top: Int) -> SwapFinder {
+  proved require every position, move in all_moves { move.after.rank == position + 1 }
+
+  claim result.moves == all_moves and result.top == top and result.done == 0
+
+  var waiting = all_moves.filter(move => move.before.rank <= top)
+  waiting.sort_with((first, second) => first.before.rank > second.before.rank)
+  SwapFinder { moves: all_moves, top, done: 0, waiting }
+}
+
+// Returns the next riser's swaps, in the new order, or none after the last of the top results.
+pub fn SwapFinder.next_swaps(edit self) -> List<Swap>? {
+  claim @moves == old @moves and @top == old @top
+  claim (result is none) == (old @done >= min(@top, @moves.size))
+  claim @done == if result is none { old @done } else { old @done + 1 }
+  claim if result is some(swaps) { are_swaps_of(swaps, @moves[old @done], @moves, @top) }
+
+  if @done >= min(@top, @moves.size) { return none }
+  riser = @moves[@done]
+
+  // Only the riser itself and those that it has passed are taken out.
+  cut = @waiting.partition_point(move => move.before.rank > riser.before.rank)
+  taken = @waiting.split_off(cut)
+  @waiting.append(taken.filter(move => move.after.rank > riser.after.rank))
+  @done += 1
+
+  prove every move in @moves {
+    if is_noticed(riser, move, @top) { taken.has(move) }
+  }
+
+  prove taken.all_distinct(move => move.after.rank)
+  swaps_with(riser, taken)
+}
+
+// Returns a swap for each of the others that the riser has passed, in the new order.
+fn swaps_with(riser: Move, others: [Move]) -> List<Swap> {
+  proved require others.all_distinct(move => move.after.rank)
+
+  claim result.all_distinct(swap => swap.faller.after.rank)
   claim every swap in result {
-    all_moves.has(swap.riser)
-      and all_moves.has(swap.faller)
-      and is_noticed(swap.riser, swap.faller, top)
+    swap.riser == riser and others.has(swap.faller) and riser.has_passed(swap.faller)
   }
 
-  claim every riser in all_moves { has_swaps(result, riser, all_moves, top) }
-  claim result.all_distinct(swap => (swap.riser.number, swap.faller.number))
-
-  fallers = all_moves.filter(move => move.before.rank <= top)
-  var found = List<Swap>()
-  for position, riser in all_moves {
-    if riser.after.rank > top { continue }
-    for at, faller in fallers {
-      // What's found is all the swaps of the pairs tried so far, so this pair can't be there yet.
-      invariant every done in all_moves[..position] { has_swaps(found, done, fallers, top) }
-      invariant has_swaps(found, riser, fallers[..at], top)
-      invariant every swap in found {
-        all_moves[..position].has(swap.riser)
-          or (swap.riser == riser and fallers[..at].has(swap.faller))
-      }
-
-      if riser.has_passed(faller) { found.push(Swap { riser, faller }) }
-    }
+  claim every faller in others {
+    if riser.has_passed(faller) { result.has(Swap { riser, faller }) }
   }
 
-  found
+  var passed = others.filter(move => riser.has_passed(move))
+  passed.sort_with((first, second) => first.after.rank < second.after.rank)
+  passed.map(faller => Swap { riser, faller })
 }
 
-spec fn has_swaps(found: [Swap], riser: Move, fallers: [Move], top: Int) -> Bool {
-  every faller in fallers {
-    if is_noticed(riser, faller, top) { found.has(Swap { riser, faller }) }
-  }
+// These are all of the riser's swaps, once each, and nothing else.
+pub spec fn are_swaps_of(swaps: [Swap], riser: Move, all_moves: [Move], top: Int) -> Bool {
+  swaps.all_distinct(swap => swap.faller.after.rank)
+    and (every swap in swaps {
+      swap.riser == riser and all_moves.has(swap.faller) and is_noticed(riser, swap.faller, top)
+    })
+    and (every faller in all_moves {
+      if is_noticed(riser, faller, top) { swaps.has(Swap { riser, faller }) }
+    })
 }
 
-spec fn is_noticed(riser: Move, faller: Move, top: Int) -> Bool {
+pub spec fn is_noticed(riser: Move, faller: Move, top: Int) -> Bool {
   faller.before.rank < riser.before.rank
     and riser.after.rank < faller.after.rank
     and faller.before.rank <= top

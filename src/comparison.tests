@@ -4,7 +4,9 @@ import ./samples { Draft, Word, article, articles_of, index_of, text_of }
 fn ranking(numbers: [Number]) -> List<Hit> { numbers.map(number => Hit { number, score: 1 }) }
 
 fn swapped(before: [Number], after: [Number], top: Int) -> List<(Number, Number)> {
-  found = swaps(moves(ranking(before), ranking(after)), top)
+  all_moves = moves(ranking(before), ranking(after))
+  var finder = SwapFinder.new(all_moves, top), found = List<Swap>()
+  while finder.next_swaps() is some(swaps) { found.append(swaps) }
   found.map(swap => (swap.riser.number, swap.faller.number))
 }
 

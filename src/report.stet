@@ -3,7 +3,7 @@ import printf
 import unicode
 import ./answers { Verdict }
 import ./catalog { Catalog, Number }
-import ./comparison { Comparison, Swap }
+import ./comparison { Comparison, Move, Swap, SwapFinder, is_noticed }
 import ./explanation { Change, Share }
 import ./old_search { Counts }
 import ./ranking { Hit, Match }
@@ -69,17 +69,15 @@ pub fn summary(query_count: Int, changed_count: Int, top: Int, verdicts: [Verdic
 pub fn each_swap<E>(compared: Comparison, top: Int, add: fn(Text) fails E) {
   // It explains each swap once, and nothing else.
   claim before word_table(_, swap, riser, faller) {
-    last comparison.swaps(all_moves, limit) returned swaps
-      and all_moves == compared.moves
-      and limit == top
-      and swaps.get(word_table.calls.size) == swap
+    compared.moves.has(swap.riser)
+      and compared.moves.has(swap.faller)
+      and is_noticed(swap.riser, swap.faller, top)
+      and not is_explained(swap)
       and riser.number == swap.riser.number
       and faller.number == swap.faller.number
   }
 
-  claim if succeeds {
-    last comparison.swaps returned swaps and word_table.calls.size == swaps.size
-  }
+  claim if succeeds { are_explained(compared.moves, top, top) }
 
   matches = compared.found.matches
   var positions = Map<Int, Size>()
@@ -89,13 +87,42 @@ pub fn each_swap<E>(compared: Comparison, top: Int, add: fn(Text) fails E) {
     positions[article.number] = position
   }
 
-  for swap in comparison.swaps(compared.moves, top) {
-    riser = matches[positions.get(swap.riser.number) else panic("a ranked article matched")]
-    faller = matches[positions.get(swap.faller.number) else panic("a ranked article matched")]
-    causes = explanation.causes(compared.found, riser, faller, compared.settings)
-    add("\n#{riser.number} passed #{faller.number}. {cause_sentence(causes)}\n")
-    add(indented(word_table(compared, swap, riser, faller)))
+  var finder = SwapFinder.new(compared.moves, top)
+  while finder.next_swaps() is some(swaps) {
+    invariant finder.moves == compared.moves and finder.top == top
+    invariant every word_table(_, shown, _, _) returned _ { shown.riser.after.rank <= finder.done }
+    invariant are_explained(compared.moves, finder.done, top)
+
+    for at, swap in swaps {
+      invariant every word_table(_, shown, _, _) returned _ {
+        shown.riser.after.rank < finder.done or swaps[..at].has(shown)
+      }
+
+      invariant are_explained(compared.moves, finder.done - 1, top)
+      invariant every earlier in swaps[..at] { is_explained(earlier) }
+
+      riser = matches[positions.get(swap.riser.number) else panic("a ranked article matched")]
+      faller = matches[positions.get(swap.faller.number) else panic("a ranked article matched")]
+      causes = explanation.causes(compared.found, riser, faller, compared.settings)
+      add("\n#{riser.number} passed #{faller.number}. {cause_sentence(causes)}\n")
+      add(indented(word_table(compared, swap, riser, faller)))
+    }
   }
+}
+
+// Each swap whose riser has one of the first `count` ranks has had its table.
+spec fn are_explained(all_moves: [Move], count: Int, top: Int) -> Bool {
+  every riser in all_moves {
+    every faller in all_moves {
+      if riser.after.rank <= count and is_noticed(riser, faller, top) {
+        is_explained(Swap { riser, faller })
+      }
+    }
+  }
+}
+
+spec fn is_explained(swap: Swap) -> Bool {
+  any word_table(_, shown, _, _) returned _ { shown == swap }
 }
 
 fn cause_sentence(causes: [Change]) -> Text {
