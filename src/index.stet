@@ -157,6 +157,11 @@ pub fn Index.search(self, query: Str, settings: Settings) -> List<Hit> {
     }
   }
 
+  // They're scored by the settings that were asked for.
+  claim if succeeds {
+    any Index.find(_, asked) returned found { asked == query and result == found.rank(settings) }
+  }
+
   // The compatibility settings never give any ranking but the old module's.
   claim if succeeds and settings == compatible {
     any Index.old_hits(_, asked) returned hits { asked == query and result == hits }

@@ -47,7 +47,10 @@ Options is cli.Cli {
 }
 
 fn Options.settings(self) -> Settings {
-  claim if @compat { result == scoring.compatible }
+  claim if @compat {
+    result == Settings { lengths: :coded, fields: :separate, title_weight: 2.0 }
+  }
+
   claim if not @compat {
     result.lengths == (@lengths else :exact)
       and result.fields == (@fields else :combined)

@@ -79,6 +79,17 @@ pub fn each_swap<E>(compared: Comparison, top: Int, add: fn(Text) fails E) {
 
   claim if succeeds { are_explained(compared.moves, top, top) }
 
+  // Causes and shares come from the comparison's own counts and settings.
+  claim before explanation.causes(found, riser, faller, settings) {
+    identical(found, compared.found)
+      and identical(settings, compared.settings)
+      and has_swap(compared.moves, riser.number, faller.number, top)
+  }
+
+  claim before explanation.shares(found, _, settings) {
+    identical(found, compared.found) and identical(settings, compared.settings)
+  }
+
   matches = compared.found.matches
   var positions = Map<Int, Size>()
   for position, article in matches {
@@ -106,6 +117,16 @@ pub fn each_swap<E>(compared: Comparison, top: Int, add: fn(Text) fails E) {
       causes = explanation.causes(compared.found, riser, faller, compared.settings)
       add("\n#{riser.number} passed #{faller.number}. {cause_sentence(causes)}\n")
       add(indented(word_table(compared, swap, riser, faller)))
+    }
+  }
+}
+
+spec fn has_swap(all_moves: [Move], riser_number: Int, faller_number: Int, top: Int) -> Bool {
+  any riser in all_moves {
+    any faller in all_moves {
+      riser.number == riser_number
+        and faller.number == faller_number
+        and is_noticed(riser, faller, top)
     }
   }
 }
