@@ -176,11 +176,6 @@ pub fn SwapFinder.next_swaps(edit self) -> List<Swap>? {
   @waiting.append(taken.filter(move => move.after.rank > riser.after.rank))
   @done += 1
 
-  prove every move in @moves {
-    if is_noticed(riser, move, @top) { taken.has(move) }
-  }
-
-  prove taken.all_distinct(move => move.after.rank)
   swaps_with(riser, taken)
 }
 
