@@ -10,6 +10,14 @@
 - **Is it a swap when both articles enter the top results, or both leave them?** With `--top 2`, if
   1 2 3 4 becomes 4 3 2 1, the table shows all four, but "4 passed 3" and "2 passed 1" aren't
   reported. Rule 5 is read as README.md defines a swap: one in the new top passes one in the old.
+  On generated articles, that left a quarter of the table's reversed pairs unexplained. Reporting
+  them all would make the report about a third longer.
+- **Should a word right after an emoji be found?** A search for "vpn" misses "⚠️VPN outage". That
+  emoji ends in an invisible mark, U+FE0F, which the old module counts as part of the next word.
+  SPEC.md keeps the old counts, so this stays. Changing it would change the old order too.
+- **Are six places enough for a word that nearly every article has?** When all of 100,000 articles
+  had a word, a search for it alone gave just seven different scores, so article numbers mostly
+  decided the order. More places would let true lengths decide, but the scores would print longer.
 
 ## Rules that must always hold
 1. With the compatibility settings on, I get exactly the old order.
@@ -29,7 +37,8 @@
 - With combined fields, the title's weight multiplies both its counts and its length.
 - The one-byte code keeps a length's four highest bits. Average lengths are always the true ones.
 - Each word's score is rounded to six places, so scores are equal exactly when they print alike.
-  With separate fields, each field's is. A rarity is first rounded to a 32-bit float.
+  With separate fields, each field's is. A rarity uses Go's logarithm, and is first rounded to a
+  32-bit float.
 - Article numbers are whole numbers from 0. A file that uses one twice is refused, even if one of
   the two articles is archived.
 - Blank lines in either file are skipped. An unknown field in a saved query is refused.

@@ -97,11 +97,12 @@ The proofs are about calls that return, and don't rule out a panic.
 
 **Checked on every run:** `compare` checks that the compatibility settings give the Go module's exact
 order and scores for each saved query, and so does a `search` with those settings. It's proved that
-neither gives a query's results without passing that check, and that the program exits with 1 if it
-fails.
+neither returns a ranking without passing that check, and that the program exits with 1 if it fails.
 
 **Only tested**
-- The compatibility settings agree with the Go module on generated articles, and on 20,000 at once.
+- The compatibility settings agree with the Go module on generated articles, on 20,000 at once, and
+  at sizes where the last bit of a logarithm matters.
+- With a large `--top`, explaining swaps takes little memory, and time only for those it prints.
 - The arithmetic of a score: BM25, a rarity, an average and the one-byte code.
 - Deleting the archived articles changes no score. The proofs above don't show that the Go code
   gives the same counts each time that it gets the same articles.
