@@ -1,23 +1,7 @@
 # Notes
 
 ## Open questions
-- **Did the old search use archived articles?** SPEC.md doesn't say. If it did, two of its rules
-  would conflict: the compatibility settings couldn't give the old order without letting archived
-  articles back in. So the old module skips them too, and both rules hold under every setting.
-- **What are the old module's exact formula and length code?** No old code was given, so
-  oldsearch/ was written from SPEC.md's description. If the real one differs, the compatibility
-  settings have to follow it.
-- **Is it a swap when both articles enter the top results, or both leave them?** With `--top 2`, if
-  1 2 3 4 becomes 4 3 2 1, the table shows all four, but "4 passed 3" and "2 passed 1" aren't
-  reported. Rule 5 is read as README.md defines a swap: one in the new top passes one in the old.
-  On generated articles, that left a quarter of the table's reversed pairs unexplained. Reporting
-  them all would make the report about a third longer.
-- **Should a word right after an emoji be found?** A search for "vpn" misses "⚠️VPN outage". That
-  emoji ends in an invisible mark, U+FE0F, which the old module counts as part of the next word.
-  SPEC.md keeps the old counts, so this stays. Changing it would change the old order too.
-- **Are six places enough for a word that nearly every article has?** When all of 100,000 articles
-  had a word, a search for it alone gave just seven different scores, so article numbers mostly
-  decided the order. More places would let true lengths decide, but the scores would print longer.
+None.
 
 ## Rules that must always hold
 1. With the compatibility settings on, I get exactly the old order.
@@ -27,8 +11,14 @@
 5. Every swap in the results that I look at is reported, and nothing else is called a swap.
 6. An explanation's words add up to the scores that decided the order.
 7. A good answer is only said to have moved up if it did.
+8. The options in a row of `tune`'s table, given to `search`, yield exactly the places that the row
+   was judged by.
+9. A candidate that's named best beats the old search's quality, and makes no `must` query worse.
+10. Deleting the archived articles changes nothing in `tune`'s report.
 
 ## Other rules that a user would notice
+- The old search is the module in oldsearch/, as it's written. It skips archived articles too.
+- Two articles that both enter the top results, or both leave them, aren't a swap.
 - A word is a run of letters, digits and combining marks, in lower case. There's no stemming, no
   list of stop words and no Unicode normalization, since the old counts are kept.
 - An article matches if it has any word of the query. A word that's repeated in a query counts once.
@@ -44,4 +34,16 @@
 - Blank lines in either file are skipped. An unknown field in a saved query is refused.
 - A good answer's ranks are among all the matches, whatever `--top` is. One that's listed twice for
   a query counts once. One that's archived, unknown or has none of the words counts as not found.
-- Good answers that move down don't change the exit code.
+- Good answers that move down don't change `compare`'s exit code.
+- `compare` checks a saved query's `times` and `must`, but accepts a `must` query that `tune` would
+  skip. A query that's on two lines of the file counts as two.
+- `tune` rounds each query's points to six places, and then the quality, with halves going up. It
+  compares and sorts by those rounded numbers, but `better` and `worse` go by places.
+- Candidates are listed by falling quality, then fewer worse, then exact before coded, then combined
+  before separate, then in the order of the weights.
+- `--weights` takes numbers as `--title-weight` does, with commas and no spaces between them. A
+  repeat is the same number however it's spelled, and counts where it's first listed.
+- Worse queries are listed with the `must` ones first, then by most points lost multiplied by
+  `times`, then in file order. Each one's swap is between the good answer with the best old rank and
+  the article with the best new rank among those that passed it.
+- `tune` checks both files before it searches, and prints no report if it exits with 1 or 2.

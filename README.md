@@ -67,6 +67,14 @@ Here the old search gave "password" in a short title more than both words in a b
 It exits with 2 for a wrong option or input, and with 3 if output was lost. 1 means that the
 compatibility settings didn't give the old ranking, which is a bug.
 
+## Limits
+
+- **A word right after an emoji may not be found.** A search for "vpn" misses "⚠️VPN outage". That
+  emoji ends in an invisible mark, U+FE0F, which the old module counts as part of the next word.
+- **A word that nearly every article has hardly ranks them.** Scores have six places. When all of
+  100,000 articles had a word, a search for it alone gave just seven different scores, so article
+  numbers mostly decided the order.
+
 ## What's proved, and what isn't
 
 Nothing is proved about the Go code, so a rule that says "the Go code" takes its answer as given.

@@ -29,7 +29,7 @@ test "swaps below the top results are left out" {
   expect swapped([1, 2, 3, 4], [1, 2, 4, 3], 2).is_empty()
   expect swapped([1, 2, 3, 4], [1, 4, 3, 2], 2) == [(4, 2)]
 
-  // 4 has passed 3 too, but neither was in the old top 2. See the open question in NOTES.md.
+  // 4 has passed 3 too, but neither was in the old top 2.
   expect swapped([1, 2, 3, 4], [4, 3, 2, 1], 2) == [(4, 2), (4, 1), (3, 2), (3, 1)]
 }
 
