@@ -6,10 +6,16 @@ import ./catalog { Article, Catalog, DuplicateNumber, Number }
 
 pub data BadInput { message: Text }
 
-// `good` lists the articles that are known to answer the query.
-pub data SavedQuery { query: Text, good: List<Number> = [] }
+pub type Times = Int where 1 <= it <= 1_000_000
 
-SavedQuery is Json
+pub data SavedQuery {
+  query: Text,
+  good: List<Number> = [],  // The articles that are known to answer it.
+  times: Times = 1,         // How often it's asked.
+  is_must: Bool = false,    // Whether it must not get worse.
+}
+
+SavedQuery is Json { is_must as "must" }
 
 pub fn read_catalog(file: cli.File) -> Catalog {
   var catalog = Catalog.new()

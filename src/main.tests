@@ -144,6 +144,28 @@ test "a saved query with an unknown field is refused" with scenarios {
   })
 }
 
+test "compare checks times and must, but doesn't use them" with scenarios {
+  with_tool(() => {
+    plain = compare_swapping(`{"query": "vpn"}`)
+    expect plain.exit_code == 0
+    for fields in [`"times": 1, "must": false`, `"times": 1000000, "must": true`] {
+      expect compare_swapping("\{\"query\": \"vpn\", {fields}}") == plain
+    }
+
+    for (field, problem) in [
+      (`"times": 0`, `"times": must be 1 to 1000000`),
+      (`"times": 1000001`, `"times": must be 1 to 1000000`),
+      (`"times": 1.5`, `"times": must be a whole number`),
+      (`"times": "2"`, `"times": must be a whole number`),
+      (`"times": null`, `"times": is null`),
+      (`"must": 1`, `"must": must be true or false`),
+      (`"must": null`, `"must": is null`),
+    ] {
+      expect compare_swapping("\{\"query\": \"vpn\", {field}}") == refused("queries:1: {problem}")
+    }
+  })
+}
+
 test "compare says what became of each good answer, once" with scenarios {
   queries = """
     \{"query": "vpn", "good": [2, 1, 2, 3, 4, 99]}
