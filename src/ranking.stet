@@ -41,6 +41,23 @@ pub fn Found.rank(self, settings: Settings) -> List<Hit> {
   in_order(@matches.map(article => @hit(article, settings)))
 }
 
+// A position in a ranking, counting from 1.
+pub type Rank = Int where it >= 1
+
+// For each of the settings, returns the best rank among the wanted articles, or none if they don't
+// match. It only counts the articles that are ahead, which is much quicker than sorting them all.
+pub fn Found.best_ranks(self, wanted: [Number], all_settings: [Settings]) -> List<Rank?> {
+  numbers = Set.of(wanted)
+  matched = @matches.filter(article => numbers.has(article.number))
+  all_settings.map(settings => @best_rank(matched, settings))
+}
+
+fn Found.best_rank(self, articles: [Match], settings: Settings) -> Rank? {
+  hits = in_order(articles.map(article => @hit(article, settings)))
+  best = try hits.first()
+  1 + @matches.count(article => @hit(article, settings).is_before(best))
+}
+
 pub fn Hit.is_before(self, other: Hit) -> Bool {
   @score > other.score or (@score == other.score and @number < other.number)
 }
