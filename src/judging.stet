@@ -1,0 +1,49 @@
+// Judges one choice of settings by where it puts the saved queries' good answers.
+import ./input { Times }
+import ./ranking { Rank }
+
+// What a query earns. Quality is a mean of these.
+pub type Points = Decimal(6)
+
+// The best rank of a query's good answers in the old search and in a new one, among all matches.
+// It's none if no good answer matches.
+pub data Outcome { times: Times, is_must: Bool, before: Rank?, after: Rank? }
+
+// Returns none for a miss.
+fn place(rank: Rank?, top: Int) -> Rank? {
+  if rank is some(found) and found <= top { found } else { none }
+}
+
+// Misses are all equal, and worse than any place.
+fn is_ahead(rank: Rank?, other: Rank?, top: Int) -> Bool {
+  own = place(rank, top) else return false
+  other_place = place(other, top) else return true
+  own < other_place
+}
+
+fn points(rank: Rank?, top: Int) -> Points {
+  Points(1).div(place(rank, top) else return 0, :half_up)
+}
+
+pub fn Outcome.is_worse(self, top: Int) -> Bool { is_ahead(@before, @after, top) }
+
+pub data Tally { quality: Points, found: Size, better: Size, worse: Size, broken: Size }
+
+pub fn Tally.of(outcomes: [Outcome], top: Int) -> Tally {
+  require not outcomes.is_empty()
+
+  Tally {
+    quality: quality(outcomes, top),
+    found: outcomes.count(outcome => place(outcome.after, top) is not none),
+    better: outcomes.count(outcome => is_ahead(outcome.after, outcome.before, top)),
+    worse: outcomes.count(outcome => outcome.is_worse(top)),
+    broken: outcomes.count(outcome => outcome.is_must and outcome.is_worse(top)),
+  }
+}
+
+// The sums are i128s, since ten million queries could overflow an Int.
+fn quality(outcomes: [Outcome], top: Int) -> Points {
+  earned = outcomes.sum(outcome => i128(points(outcome.after, top).units) * outcome.times)
+  asked = outcomes.sum(outcome => i128(outcome.times))
+  Points.units(Int(earned.div_round(asked, :half_up) else panic("some query is judged")))
+}
