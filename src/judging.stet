@@ -41,6 +41,10 @@ pub fn Tally.of(outcomes: [Outcome], top: Int) -> Tally {
   }
 }
 
+pub fn Tally.is_before(self, other: Tally) -> Bool {
+  @quality > other.quality or (@quality == other.quality and @worse < other.worse)
+}
+
 // The sums are i128s, since ten million queries could overflow an Int.
 fn quality(outcomes: [Outcome], top: Int) -> Points {
   earned = outcomes.sum(outcome => i128(points(outcome.after, top).units) * outcome.times)
