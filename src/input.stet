@@ -13,28 +13,55 @@ pub data SavedQuery {
   good: List<Number> = [],  // The articles that are known to answer it.
   times: Times = 1,         // How often it's asked.
   is_must: Bool = false,    // Whether it must not get worse.
+  line: Int = 0,            // Where it is in the file.
 }
 
-SavedQuery is Json { is_must as "must" }
+SavedQuery is Json {
+  is_must as "must"
+  skip line
+}
 
 pub fn read_catalog(file: cli.File) -> Catalog {
   var catalog = Catalog.new()
-  each_record(file, line => catalog.add(json.decode<Article>(line)))
+  each_record(file, (line, _) => catalog.add(json.decode<Article>(line)))
   catalog
 }
 
 pub fn read_queries(file: cli.File) -> List<SavedQuery> {
   var queries = List<SavedQuery>()
-  each_record(file, line => queries.push(json.decode_strict<SavedQuery>(line)))
+  each_record(file, (line, line_number) => {
+    queries.push(SavedQuery { ..json.decode_strict<SavedQuery>(line), line: line_number })
+  })
+
   queries
 }
 
+// Keeps the queries that have a live good answer. Skipping a `must` query, or all, is refused.
+pub fn judged_queries(file_name: Str, queries: [SavedQuery], catalog: Catalog) -> List<SavedQuery> {
+  if queries.first_where(saved => saved.is_must and not saved.is_judged(catalog)) is some(saved) {
+    fail BadInput {
+      message: "{file_name}:{saved.line}: a must query needs a good answer that's a live article",
+    }
+  }
+
+  judged = queries.filter(saved => saved.is_judged(catalog))
+  if judged.is_empty() {
+    fail BadInput { message: "{file_name}: no query has a good answer that's a live article" }
+  }
+
+  judged
+}
+
+fn SavedQuery.is_judged(self, catalog: Catalog) -> Bool {
+  @good.any(number => catalog.status(number) is some(:live(_)))
+}
+
 // Skips blank lines, and adds the file and the line to any failure.
-fn each_record(file: cli.File, handle: fn([u8]) fails json.Error | DuplicateNumber) {
+fn each_record(file: cli.File, handle: fn([u8], Int) fails json.Error | DuplicateNumber) {
   var line_number = 0
   io.reader(file.path()).each_line(line => {
     line_number += 1
-    if not line.trim().is_empty() { handle(line) }
+    if not line.trim().is_empty() { handle(line, line_number) }
   }) catch e {
     place = "{file.text()}:{line_number}"
     fail BadInput {

@@ -1,7 +1,9 @@
 // truelengths search ARTICLES WORD...
 // truelengths compare ARTICLES QUERIES
+// truelengths tune ARTICLES QUERIES
 //
-// Searches a knowledge base with the new scorer, or compares it with the old one.
+// Searches a knowledge base with the new scorer, compares it with the old one, or chooses its
+// settings.
 import cli
 import io
 import system
@@ -11,6 +13,7 @@ import ./index { Disagreement, Index }
 import ./input { BadInput }
 import ./report
 import ./scoring { Fields, Lengths, Settings, TitleWeight }
+import ./tuning { Tuning }
 
 // Searches a knowledge base with BM25 over combined, weighted fields and true lengths.
 data Options {
@@ -22,7 +25,10 @@ data Options {
   command: Command,
 }
   where not compat or (lengths is none and fields is none and title_weight is none),
-    "--compat can't be used with --lengths, --fields or --title-weight"
+    "--compat can't be used with --lengths, --fields or --title-weight",
+    not (compat and command is :tune(_, _, _)), "--compat can't be used with tune",
+    not (title_weight is not none and command is :tune(_, _, own) and own.weights is not none),
+    "--weights can't be used with --title-weight"
 
 type Top = Int where it >= 1, "must be at least 1"
 type Words = List<Text> where it.size > 0
@@ -31,12 +37,37 @@ type Command =
   | search(articles: cli.File, words: Words)  // rank the articles for one query
   // explain what changes for saved queries
   | compare(articles: cli.File, queries: cli.File, CompareOptions)
+  // choose the best settings, trying each scoring option that isn't given
+  | tune(articles: cli.File, queries: cli.File, TuneOptions)
 
 data CompareOptions {
   brief: Bool,  // don't explain the swaps
 }
 
 CompareOptions is cli.Cli
+
+data TuneOptions {
+  weights: Weights?,  // try these title weights (default: 2,1,4,0.5,8)
+  brief: Bool,        // don't explain the swaps
+}
+
+TuneOptions is cli.Cli { weights as "--weights X,Y" }
+
+data Weights { listed: List<TitleWeight> }
+
+Weights is Shown {
+  fn text(self) -> Text { @listed.map(weight => "{weight}").join(",") }
+}
+
+Weights is FromText {
+  misfit = "must be numbers from 0.001 to 1000, with commas between them"
+
+  fn read(text: Str) -> Weights? {
+    var listed = List<TitleWeight>()
+    for part in text.split(',') { listed.push(try TitleWeight.of(try part.to_float())) }
+    Weights { listed }
+  }
+}
 
 Options is cli.Cli {
   top as "--top N",
@@ -63,6 +94,11 @@ fn Options.settings(self) -> Settings {
     fields: @fields else base.fields,
     title_weight: @title_weight else base.title_weight,
   }
+}
+
+fn Options.candidates(self, weights: Weights?) -> List<Settings> {
+  if @title_weight is some(fixed) { return tuning.candidates(@lengths, @fields, [fixed]) }
+  tuning.candidates(@lengths, @fields, weights?.listed else tuning.usual_weights)
 }
 
 fn search(articles: cli.File, query: Str, options: Options) {
@@ -102,11 +138,26 @@ fn compare(articles: cli.File, queries: cli.File, options: Options, is_brief: Bo
   })
 }
 
-fn run(options: Options) {
+// Returns whether a candidate won.
+fn tune(articles: cli.File, queries: cli.File, options: Options, own: TuneOptions) -> Bool {
+  saved_queries = input.read_queries(queries)
+  catalog = input.read_catalog(articles)
+  judged = input.judged_queries(queries.text(), saved_queries, catalog)
+  index = Index.new(catalog)
+  tuned = Tuning.of(index, judged, options.candidates(own.weights), options.top)
+  io.write_stdout(report.choice(tuned, skipped_count: saved_queries.size - judged.size))
+  tuned.best() is not none
+}
+
+// Returns the exit code.
+fn run(options: Options) -> u8 {
   match options.command {
     :search(articles, words) => search(articles, words.join(" "), options)
     :compare(articles, queries, own) => compare(articles, queries, options, own.brief)
+    :tune(articles, queries, own) => if not tune(articles, queries, options, own) { return 4 }
   }
+
+  0
 }
 
 fn report_error(exit_code: u8, message: Str) -> u8 {
@@ -115,11 +166,11 @@ fn report_error(exit_code: u8, message: Str) -> u8 {
 
 fn main() -> u8 {
   // A disagreement with the old module never goes unnoticed.
-  claim if Index.search failed _ or Comparison.of failed _ { result == 1 }
+  claim if Index.search failed _ or Comparison.of failed _ or Tuning.of failed _ { result == 1 }
 
   options = cli.read<Options>("truelengths") catch e { return cli.report(e) }
   run(options) catch e {
-    return match e {
+    match e {
       Disagreement(disagreement) => report_error(
         1,
         "the compatibility settings don't give the old ranking for: {disagreement.query}",
@@ -128,6 +179,4 @@ fn main() -> u8 {
       io.Error(error) => report_error(3, "the output is incomplete: {error}")
     }
   }
-
-  0
 }

@@ -385,3 +385,183 @@ test "they do when there are more matches than --top, and many swaps and ties" w
   top: Int? = each(none, 3, 12)
   with_tool(() => expect_model_output(listed, queries, scoring, top))
 }
+
+const demo_articles: [u8] = embed "../demo/articles.jsonl"
+
+// Runs a command, with any options after its name, on the demo's articles.
+fn on_demo(command: Str, queries: Str) -> CommandResult {
+  write_file("articles.jsonl", demo_articles)
+  write_file("queries.jsonl", queries)
+  run_command("{command} articles.jsonl queries.jsonl")
+}
+
+fn none_won(lines: Str) -> CommandResult { CommandResult { ..printed(lines), exit_code: 4 } }
+
+test "tune tries twenty candidates, and names the best" with scenarios {
+  queries = """
+    \{"query": "reset password", "good": [103, 105]}
+    \{"query": "parental leave", "good": [107]}
+    \{"query": "expenses", "good": [109]}
+    \{"query": "vpn", "good": [101]}
+    \{"query": "fax", "good": [112]}
+    """
+  with_tool(() => {
+    expect on_demo("tune", queries) == printed("""
+      Queries: 4 judged, 1 skipped.
+       quality  found  better  worse  broken  options
+      0.750000      4       0      0       0  --compat
+      1.000000      4       2      0       0  --lengths exact --fields combined --title-weight 2
+      1.000000      4       2      0       0  --lengths exact --fields combined --title-weight 4
+      1.000000      4       2      0       0  --lengths exact --fields combined --title-weight 8
+      0.875000      4       1      0       0  --lengths coded --fields combined --title-weight 2
+      0.875000      4       1      0       0  --lengths coded --fields combined --title-weight 4
+      0.875000      4       1      0       0  --lengths coded --fields combined --title-weight 8
+      0.875000      4       2      1       0  --lengths exact --fields combined --title-weight 1
+      0.875000      4       2      1       0  --lengths exact --fields combined --title-weight 0.5
+      0.750000      4       0      0       0  --lengths exact --fields separate --title-weight 2
+      0.750000      4       0      0       0  --lengths coded --fields separate --title-weight 2
+      0.750000      4       1      1       0  --lengths exact --fields separate --title-weight 1
+      0.750000      4       1      1       0  --lengths exact --fields separate --title-weight 0.5
+      0.750000      4       1      1       0  --lengths coded --fields combined --title-weight 1
+      0.750000      4       1      1       0  --lengths coded --fields combined --title-weight 0.5
+      0.750000      4       1      1       0  --lengths coded --fields separate --title-weight 1
+      0.750000      4       1      1       0  --lengths coded --fields separate --title-weight 0.5
+      0.708333      4       0      1       0  --lengths exact --fields separate --title-weight 4
+      0.708333      4       0      1       0  --lengths exact --fields separate --title-weight 8
+      0.708333      4       0      1       0  --lengths coded --fields separate --title-weight 4
+      0.708333      4       0      1       0  --lengths coded --fields separate --title-weight 8
+      Best: --lengths exact --fields combined --title-weight 2
+      """)
+  })
+}
+
+test "tune keeps the old search if no candidate beats it" with scenarios {
+  queries = """
+    \{"query": "vpn", "good": [101], "times": 127}
+    \{"query": "vpn", "good": [108], "times": 1}
+    """
+  with_tool(() => {
+    expect on_demo("tune --fields separate --weights 2", queries) == none_won("""
+      Queries: 2 judged, 0 skipped.
+       quality  found  better  worse  broken  options
+      0.992188      1       0      0       0  --compat
+      0.992188      1       0      0       0  --lengths exact --fields separate --title-weight 2
+      0.992188      1       0      0       0  --lengths coded --fields separate --title-weight 2
+      Best: --compat
+      """)
+  })
+}
+
+test "compare accepts a must query that tune would skip" with scenarios {
+  queries = """
+    \{"query": "reset password", "good": [103, 105], "times": 40, "must": true}
+    \{"query": "fax", "good": [112], "must": true}
+    """
+  with_tool(() => {
+    expect on_demo("compare --brief", queries) == printed("""
+      == reset password
+      old  new  old score  new score  article  title
+        2    1   4.999391   4.137597     #103  Locked out of your account
+        1    2   6.310402   2.423626     #102  Password rules
+        3    3   3.291250   2.126724     #104  Reset a meeting room screen
+      Good answer #103 moved up from 2 to 1.
+      Good answer #105 is archived.
+
+      == fax
+      No article matches.
+      Good answer #112 is archived.
+
+      The top 10 changed for 1 of 2 queries.
+      Good answers: 1 moved up, 0 moved down, 0 stayed, 2 not found.
+      """)
+  })
+}
+
+test "tune refuses to skip a must query, or every query" with scenarios {
+  judged = `{"query": "vpn", "good": [101]}`
+  good = each("[112]", "[999]", "[]")
+  with_tool(() => {
+    must = "\{\"query\": \"fax\", \"good\": {good}, \"must\": true}"
+    problem = "a must query needs a good answer that's a live article"
+    expect on_demo("tune", "{judged}\n{must}\n") == refused("queries.jsonl:2: {problem}")
+    expect on_demo("tune", "\n\n{must}\n{must}") == refused("queries.jsonl:3: {problem}")
+
+    for queries in ["", must.replace("true", "false")] {
+      expect on_demo("tune", queries)
+        == refused("queries.jsonl: no query has a good answer that's a live article")
+    }
+
+    expect on_demo("tune", `{"query": "vpn", "good": [101], "times": 0}`)
+      == refused(`queries.jsonl:1: "times": must be 1 to 1000000`)
+    expect on_demo("tune", `{"query": "vpn", "good": [101], "line": 7}`).exit_code == 2
+  })
+}
+
+test "tune's wrong options are refused by name" with scenarios {
+  with_tool(() => {
+    for (command, name) in [
+      ("tune --weights 1,3 --title-weight 2", "--weights"),
+      ("--title-weight 2 tune --weights 2", "--weights"),
+      ("tune --compat", "--compat"),
+      ("compare --weights 2", "--weights"),
+      ("search --weights 2", "--weights"),
+    ] {
+      outcome = on_demo(command, `{"query": "vpn", "good": [101]}`)
+      expect outcome.exit_code == 2 and outcome.stdout == "" and outcome.stderr.contains(name)
+    }
+
+    for wrong in [
+      "", ",", "1,", "1,,2", "1, 2", "0", "2,0.0009", "1000.1", "-1", "nan", "inf", "x",
+    ] {
+      outcome = on_demo("tune '--weights={wrong}'", `{"query": "vpn", "good": [101]}`)
+      expect outcome.exit_code == 2
+        and outcome.stdout == ""
+        and outcome.stderr.contains("--weights")
+    }
+  })
+}
+
+test "a weight is printed in its shortest plain form, and a repeat counts once" with scenarios {
+  with_tool(() => {
+    weights = "1e3,1e-3,+02.50,1000,.001,2.5,0.30000000000000004"
+    outcome = on_demo(
+      "tune --lengths exact --fields combined --weights {weights}",
+      `{"query": "abroad", "good": [111]}`,
+    )
+    expect outcome.stdout.lines().filter_map(line => line.cut_text("--title-weight ").1)
+      == ["1000", "0.001", "2.5", "0.30000000000000004"]
+  })
+}
+
+// `Options` names files, so a test can't parse one. These are its scoring options.
+data ScoringOptions { lengths: Lengths, fields: Fields, title_weight: TitleWeight }
+
+ScoringOptions is cli.Cli { lengths as "--lengths", fields as "--fields" }
+
+test "a row's options are read back as its own settings" (settings: Settings, divisor: u16) {
+  // Most of these weights need all of their digits.
+  title_weight = each(settings.title_weight, TitleWeight(1000.0 / (F64(divisor) + 1.1)))
+  text = report.options_text(Settings { ..settings, title_weight })
+  expect cli.parse<ScoringOptions>("truelengths", text.words().list())
+    == ScoringOptions { lengths: settings.lengths, fields: settings.fields, title_weight }
+}
+
+test "tune exits with 1, and not 4, if the old module ranks a judged query differently"
+    with scenarios {
+  queries = """
+    \{"query": "fax", "good": [112]}
+    \{"query": "printers", "good": [101]}
+    \{"query": "vpn", "good": [101]}
+    """
+  with_tool(() => {
+    expect on_demo("tune --brief", queries).exit_code == 4
+
+    // That's right for "printers", and "fax" is skipped.
+    OldIndex.search.answer_next([])
+    OldIndex.search.answer_next([])
+    expect on_demo("tune --brief", queries) == CommandResult {
+      exit_code: 1,
+      stderr: "truelengths: the compatibility settings don't give the old ranking for: vpn\n",
+    }
+  })
+}

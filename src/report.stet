@@ -5,9 +5,11 @@ import ./answers { Verdict }
 import ./catalog { Catalog, Number }
 import ./comparison { Comparison, Move, Swap, SwapFinder, is_noticed }
 import ./explanation { Change, Share }
+import ./judging { Tally }
 import ./old_search { Counts }
 import ./ranking { Hit, Match }
-import ./scoring { Score }
+import ./scoring { Score, Settings }
+import ./tuning { Tuning }
 
 pub fn results(catalog: Catalog, hits: [Hit]) -> Text {
   if hits.is_empty() { return "No article matches.\n" }
@@ -63,6 +65,28 @@ pub fn summary(query_count: Int, changed_count: Int, top: Int, verdicts: [Verdic
   same = verdicts.count(verdict => verdict is :same(_))
   unranked = verdicts.count(verdict => verdict is :unranked(_))
   queries + "Good answers: {up} moved up, {down} moved down, {same} stayed, {unranked} not found.\n"
+}
+
+// Says how the old search and each candidate did, and which is best.
+pub fn choice(tuned: Tuning, skipped_count: Int) -> Text {
+  var rows: List<List<Text>> = [["quality", "found", "better", "worse", "broken", "options"]]
+  rows.push(tally_row(tuned.old_row.tally, "--compat"))
+  for row in tuned.rows { rows.push(tally_row(row.tally, options_text(row.settings))) }
+
+  best: Text = if tuned.best() is some(row) { options_text(row.settings) } else { "--compat" }
+  "Queries: {tuned.judged.size} judged, {skipped_count} skipped.\n"
+    + unicode.format_table(rows, List.filled(5, unicode.Align.right))
+    + "Best: {best}\n"
+}
+
+fn tally_row(tally: Tally, options: Str) -> List<Text> {
+  ["{tally.quality}", "{tally.found}", "{tally.better}", "{tally.worse}", "{tally.broken}", options]
+}
+
+// A float prints as the fewest digits that read back as the same number.
+pub fn options_text(settings: Settings) -> Text {
+  "--lengths {settings.lengths.name} --fields {settings.fields.name}"
+    + " --title-weight {settings.title_weight}"
 }
 
 // Passes on one swap's explanation at a time, since a large `top` can give very many.

@@ -21,3 +21,13 @@ echo '{"query": "vpn"}' > queries
 code=0
 "$PROGRAM" compare articles queries > /dev/full 2> err || code=$?
 test "$code" = 3
+
+# No candidate can win here, but lost output outranks that.
+echo '{"query": "vpn", "good": [2]}' > queries
+code=0
+"$PROGRAM" tune articles queries > out || code=$?
+test "$code" = 4
+
+code=0
+"$PROGRAM" tune articles queries > /dev/full 2> err || code=$?
+test "$code" = 3
