@@ -215,6 +215,16 @@ pub spec fn is_noticed(riser: Move, faller: Move, top: Int) -> Bool {
     and riser.after.rank <= top
 }
 
+// Takes good answers whose best rank has fallen. Returns the swap between the one that had the best
+// old rank, and the article with the best new rank among those that passed it.
+pub fn Comparison.swap_behind_fall(self, good: [Number]) -> Swap {
+  numbers = Set.of(good)
+  answers = @moves.filter(move => numbers.has(move.number))
+  faller = answers.min_by(move => move.before.rank) else panic("an answer that fell has a rank")
+  riser = @moves.first_where(move => move.has_passed(faller)) else panic("it fell by being passed")
+  Swap { riser, faller }
+}
+
 pub fn Comparison.changes_top(self, top: Int) -> Bool {
   @moves.any(move => move.is_shown(top) and move.before.rank != move.after.rank)
 }

@@ -25,7 +25,20 @@ fn points(rank: Rank?, top: Int) -> Points {
   Points(1).div(place(rank, top) else return 0, :half_up)
 }
 
-pub fn Outcome.is_worse(self, top: Int) -> Bool { is_ahead(@before, @after, top) }
+fn Outcome.is_worse(self, top: Int) -> Bool { is_ahead(@before, @after, top) }
+
+// Returns the positions of the worse outcomes: `must` ones first, and then those that lose most.
+pub fn worst_first(outcomes: [Outcome], top: Int) -> List<Size> {
+  var positions = List<Size>()
+  for position, outcome in outcomes {
+    if outcome.is_worse(top) { positions.push(position) }
+  }
+
+  positions.sort_by(at => (not outcomes[at].is_must, -outcomes[at].loss(top).units))
+  positions
+}
+
+fn Outcome.loss(self, top: Int) -> Points { (points(@before, top) - points(@after, top)) * @times }
 
 pub data Tally { quality: Points, found: Size, better: Size, worse: Size, broken: Size }
 

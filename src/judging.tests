@@ -32,3 +32,16 @@ test "a lower place is worse even if its points round to the same" {
   expect points(2000, 5000) == points(2001, 5000)
   expect Tally.of([moved(2000, 2001, is_must: true)], 5000).broken == 1
 }
+
+test "worse outcomes go by must, then by points lost times how often, then as they came" {
+  outcomes = [
+    moved(1, 2),
+    moved(2, 3, times: 3),  // The points are rounded, so this loses 0.500001.
+    moved(2, 1, is_must: true),
+    moved(2, 4),  // A miss loses all of its points.
+    moved(2, 3, is_must: true),
+    moved(4, 9, times: 1_000_000),
+    moved(1, 3, is_must: true),
+  ]
+  expect worst_first(outcomes, 3) == [6, 4, 1, 0, 3]
+}

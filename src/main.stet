@@ -11,6 +11,7 @@ import ./answers { Verdict }
 import ./comparison { Comparison }
 import ./index { Disagreement, Index }
 import ./input { BadInput }
+import ./judging
 import ./report
 import ./scoring { Fields, Lengths, Settings, TitleWeight }
 import ./tuning { Tuning }
@@ -145,7 +146,20 @@ fn tune(articles: cli.File, queries: cli.File, options: Options, own: TuneOption
   judged = input.judged_queries(queries.text(), saved_queries, catalog)
   index = Index.new(catalog)
   tuned = Tuning.of(index, judged, options.candidates(own.weights), options.top)
-  io.write_stdout(report.choice(tuned, skipped_count: saved_queries.size - judged.size))
+  var text = report.choice(tuned, skipped_count: saved_queries.size - judged.size)
+
+  shown = tuned.best() else tuned.rows[0]
+  for position in judging.worst_first(shown.outcomes, options.top) {
+    saved = judged[position]
+    text.add(report.fall(saved.query, shown.outcomes[position]))
+    if own.brief { continue }
+
+    // Searching again takes less memory than keeping every query's matches.
+    compared = Comparison.of(index, saved.query, shown.settings)
+    text.add(report.one_swap(compared, compared.swap_behind_fall(saved.good)))
+  }
+
+  io.write_stdout(text)
   tuned.best() is not none
 }
 

@@ -5,7 +5,7 @@ import ./answers { Verdict }
 import ./catalog { Catalog, Number }
 import ./comparison { Comparison, Move, Swap, SwapFinder, is_noticed }
 import ./explanation { Change, Share }
-import ./judging { Tally }
+import ./judging { Outcome, Tally }
 import ./old_search { Counts }
 import ./ranking { Hit, Match }
 import ./scoring { Score, Settings }
@@ -79,6 +79,12 @@ pub fn choice(tuned: Tuning, skipped_count: Int) -> Text {
     + "Best: {best}\n"
 }
 
+pub fn fall(query: Str, outcome: Outcome) -> Text {
+  (some(from), some(to)) = (outcome.before, outcome.after)
+    else panic("a worse query had a place, and all settings match the same articles")
+  "\n{heading(query)}Fell from {from} to {to}.\n"
+}
+
 fn tally_row(tally: Tally, options: Str) -> List<Text> {
   ["{tally.quality}", "{tally.found}", "{tally.better}", "{tally.worse}", "{tally.broken}", options]
 }
@@ -138,11 +144,25 @@ pub fn each_swap<E>(compared: Comparison, top: Int, add: fn(Text) fails E) {
 
       riser = matches[positions.get(swap.riser.number) else panic("a ranked article matched")]
       faller = matches[positions.get(swap.faller.number) else panic("a ranked article matched")]
-      causes = explanation.causes(compared.found, riser, faller, compared.settings)
-      add("\n#{riser.number} passed #{faller.number}. {cause_sentence(causes)}\n")
-      add(indented(word_table(compared, swap, riser, faller)))
+      add(swap_text(compared, swap, riser, faller))
     }
   }
+}
+
+// Explains one of the comparison's swaps, just as `each_swap` would.
+pub fn one_swap(compared: Comparison, swap: Swap) -> Text {
+  matches = compared.found.matches
+  riser = matches.first_where(article => article.number == swap.riser.number)
+    else panic("a ranked article matched")
+  faller = matches.first_where(article => article.number == swap.faller.number)
+    else panic("a ranked article matched")
+  swap_text(compared, swap, riser, faller)
+}
+
+fn swap_text(compared: Comparison, swap: Swap, riser: Match, faller: Match) -> Text {
+  causes = explanation.causes(compared.found, riser, faller, compared.settings)
+  "\n#{riser.number} passed #{faller.number}. {cause_sentence(causes)}\n"
+    + indented(word_table(compared, swap, riser, faller))
 }
 
 spec fn has_swap(all_moves: [Move], riser_number: Int, faller_number: Int, top: Int) -> Bool {
