@@ -669,3 +669,77 @@ test "tune exits with 1, and not 4, if the old module ranks a judged query diffe
     }
   })
 }
+
+// A generated query. Its good answers are positions among the articles, so most of them exist.
+data Judgment { words: List<Word>, good: List<u8>, times: input.Times, is_must: Bool }
+
+type Judgments = List<Judgment> where it.size <= 6
+
+// Writes both files, and returns what tune makes of them, which has to be what the model does.
+fn tune_as_model(listed: [Article], queries: [Query], top: Int) -> CommandResult {
+  write_file("listed", listed.map(one => json.encode(one)).join("\n"))
+  write_file("queries", queries.map(saved => json.encode(saved)).join("\n"))
+  outcome = run_command("tune listed queries --weights 3,0.25,3,1.5 --top {top}")
+  expect (outcome.exit_code, outcome.stdout)
+    == model.tune_report(listed, queries, [3.0, 0.25, 1.5], top)
+  outcome
+}
+
+test "tune prints what the model does, with or without the archived articles" (
+  drafts: List<Draft>,
+  judgments: Judgments,
+  top: Top,
+) with scenarios {
+  listed = articles_of(drafts)
+  queries = judgments.map(judgment => Query {
+    query: text_of(judgment.words),
+    good: judgment.good.map(at => Int(listed.get(Int(at) % (listed.size + 1))?.number else 999)),
+    times: judgment.times,
+    is_must: judgment.is_must,
+  })
+
+  with_tool(() => {
+    expect tune_as_model(listed, queries, top)
+      == tune_as_model(listed.filter(kept => not kept.is_archived), queries, top)
+  })
+}
+
+// Generated lists are mostly too short for many queries to get worse.
+test "it does when answers rise and fall, and its swaps are ones that compare prints"
+    with scenarios {
+  var rng = random.new(each(1, 2, 3))
+  listed = articles_of(List.filled_by(18, position => Draft {
+    number: u8(position * 7 % 18),
+    title: rng.sample(Word.all, rng.below(3)),
+    body: List.filled_by(rng.below(5), _ => Word.all[rng.below(4)]),
+    title_padding: rng.below(3),
+    body_padding: 32 + rng.below(8),
+    is_archived: position % 6 == 0,
+  }))
+
+  queries = List.filled_by(12, position => Query {
+    query: text_of(rng.sample(Word.all, 1 + rng.below(2))),
+    good: [listed[1 + rng.below(5)].number, rng.below(20)],
+    times: 1 + rng.below(3),
+    is_must: position % 6 == 5,
+  })
+
+  live = listed.filter(kept => not kept.is_archived)
+  with_tool(() => {
+    var swap_count = 0
+    for top in [4, 10] {
+      outcome = tune_as_model(listed, queries, top)
+      expect outcome == tune_as_model(live, queries, top)
+
+      lines = outcome.stdout.lines()
+      first_options = lines[3][lines[1].size - "options".size..]
+      options = if outcome.exit_code == 0 { lines[15].trim_prefix("Best: ") } else { first_options }
+      compared = run_command("compare listed queries --top {top} {options}").stdout
+      swaps = outcome.stdout.split_text("\n\n").filter(part => part.contains(" passed "))
+      expect swaps.all(swap => compared.contains(swap))
+      swap_count += swaps.size
+    }
+
+    expect swap_count > 0  // Otherwise the sample is of no use.
+  })
+}

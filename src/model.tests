@@ -1,4 +1,4 @@
-// A slow, plain version of both commands, written from README.md and NOTES.md. It counts words
+// A slow, plain version of the commands, written from README.md and NOTES.md. It counts words
 // itself, and mustn't share any code with the program or the Go module.
 import json { Json }
 import unicode
@@ -8,9 +8,9 @@ pub data Rules { is_coded: Bool, is_separate: Bool, title_weight: F64 }
 
 pub const old_rules = Rules { is_coded: true, is_separate: true, title_weight: 2.0 }
 
-pub data Query { query: Text, good: List<Int> }
+pub data Query { query: Text, good: List<Int>, times: Int = 1, is_must: Bool = false }
 
-pub Query is Json
+pub Query is Json { is_must as "must" }
 
 // A live article, as lists of words.
 data Page { number: Int, heading: Text, title: List<Text>, body: List<Text> }
@@ -218,4 +218,107 @@ fn score_cells(pages: [Page], pair: [Page], words: [Text], rules: Rules) -> List
   gain = (after[0] - before[0]) - (after[1] - before[1])
   sign = if gain > 0 { "+" } else if gain < 0 { "-" } else { "" }
   (before + after).map(score => shown(score)) + ["{sign}{shown(gain.abs())}"]
+}
+
+// The best rank of a query's good answers, or 0 if none matches.
+fn best_rank(pages: [Page], saved: Query, rules: Rules) -> Int {
+  ranked = ranking(pages, query_words(saved.query), rules)
+  (ranked.find_where(page => saved.good.has(page.number)) else -1) + 1
+}
+
+// Every miss has the place after the last one.
+fn place_of(pages: [Page], saved: Query, rules: Rules, top: Int) -> i128 {
+  rank = best_rank(pages, saved, rules)
+  if 1 <= rank <= top { rank } else { i128(top) + 1 }
+}
+
+fn half_up(numerator: Int, denominator: Int) -> Int {
+  (2 * numerator + denominator) / (2 * denominator)
+}
+
+// What one query did under some rules. `earned` is its points, in millionths, multiplied by
+// `times`.
+data Mark { saved: Query, place: i128, earned: Int }
+
+data Line { rules: Rules, marks: List<Mark>, quality: Int, better: Int, worse: Int, broken: Int }
+
+fn line_of(pages: [Page], judged: [Query], rules: Rules, old_marks: [Mark], top: Int) -> Line {
+  marks = judged.map(saved => mark_of(pages, saved, rules, top))
+  var better = 0, worse = 0, broken = 0
+  for at, mark in marks {
+    if mark.place < old_marks[at].place { better += 1 }
+    if mark.place > old_marks[at].place { worse += 1 }
+    if mark.place > old_marks[at].place and mark.saved.is_must { broken += 1 }
+  }
+
+  quality = half_up(marks.sum(mark => mark.earned), judged.sum(saved => saved.times))
+  Line { rules, marks, quality, better, worse, broken }
+}
+
+fn mark_of(pages: [Page], saved: Query, rules: Rules, top: Int) -> Mark {
+  place = place_of(pages, saved, rules, top)
+  points = if place > top { 0 } else { half_up(1_000_000, Int(place)) }
+  Mark { saved, place, earned: points * saved.times }
+}
+
+fn Line.cells(self, top: Int, options: Str) -> List<Text> {
+  found = @marks.count(mark => mark.place <= top)
+  [shown(@quality), "{found}", "{@better}", "{@worse}", "{@broken}", options]
+}
+
+fn options_of(rules: Rules) -> Text {
+  lengths = if rules.is_coded { "coded" } else { "exact" }
+  fields = if rules.is_separate { "separate" } else { "combined" }
+  "--lengths {lengths} --fields {fields} --title-weight {rules.title_weight}"
+}
+
+// Returns the exit code and the report. `weights` has no repeats.
+pub fn tune_report(articles: [Article], queries: [Query], weights: [F64], top: Int) -> (u8, Text) {
+  pages = pages_of(articles)
+  judged = queries.filter(saved => pages.any(page => saved.good.has(page.number)))
+  if judged.is_empty() or queries.any(saved => saved.is_must and not judged.has(saved)) {
+    return (2, "")
+  }
+
+  old_marks = judged.map(saved => mark_of(pages, saved, old_rules, top))
+  old_line = line_of(pages, judged, old_rules, old_marks, top)
+  var lines = List<Line>()
+  for title_weight in weights {
+    for (is_coded, is_separate) in [(true, true), (false, true), (true, false), (false, false)] {
+      lines.push(
+        line_of(pages, judged, Rules { is_coded, is_separate, title_weight }, old_marks, top)
+      )
+    }
+  }
+
+  lines.sort_by(line => (-line.quality, line.worse, line.rules.is_coded, line.rules.is_separate))
+  var rows: List<List<Text>> = [["quality", "found", "better", "worse", "broken", "options"]]
+  rows.push(old_line.cells(top, "--compat"))
+  for line in lines { rows.push(line.cells(top, options_of(line.rules))) }
+
+  winner = lines.find_where(line => line.broken == 0 and line.quality > old_line.quality)
+  chosen = lines[winner else 0]
+  var report = "Queries: {judged.size} judged, {queries.size - judged.size} skipped.\n"
+  report.add(unicode.format_table(rows, [:right, :right, :right, :right, :right]))
+  report.add(if winner is none { "Best: --compat\n" } else { "Best: {options_of(chosen.rules)}\n" })
+
+  order = List
+    .filled_by(judged.size, at => at)
+    .sorted_by(at => (not judged[at].is_must, chosen.marks[at].earned - old_marks[at].earned, at))
+  for at in order {
+    if chosen.marks[at].place <= old_marks[at].place { continue }
+    report.add(fall_text(pages, judged[at], chosen.rules))
+  }
+
+  (if winner is none { 4 } else { 0 }, report)
+}
+
+fn fall_text(pages: [Page], saved: Query, rules: Rules) -> Text {
+  words = query_words(saved.query)
+  from = best_rank(pages, saved, old_rules)
+  before = ranking(pages, words, old_rules)
+  riser = ranking(pages, words, rules).first_where(page => rank_in(before, page.number) > from)
+    else panic("something passed it")
+  "\n== {saved.query}\nFell from {from} to {best_rank(pages, saved, rules)}.\n"
+    + swap_text(pages, words, rules, riser, before[from - 1])
 }
