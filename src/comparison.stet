@@ -218,6 +218,18 @@ pub spec fn is_noticed(riser: Move, faller: Move, top: Int) -> Bool {
 // Takes good answers whose best rank has fallen. Returns the swap between the one that had the best
 // old rank, and the article with the best new rank among those that passed it.
 pub fn Comparison.swap_behind_fall(self, good: [Number]) -> Swap {
+  claim @moves.has(result.faller) and good.has(result.faller.number)
+  claim every move in @moves {
+    if good.has(move.number) { result.faller.before.rank <= move.before.rank }
+  }
+
+  claim @moves.has(result.riser)
+    and result.faller.before.rank < result.riser.before.rank
+    and result.riser.after.rank < result.faller.after.rank
+  claim every move in @moves {
+    if result.faller.before.rank < move.before.rank { result.riser.after.rank <= move.after.rank }
+  }
+
   numbers = Set.of(good)
   answers = @moves.filter(move => numbers.has(move.number))
   faller = answers.min_by(move => move.before.rank) else panic("an answer that fell has a rank")

@@ -22,13 +22,34 @@ fn is_ahead(rank: Rank?, other: Rank?, top: Int) -> Bool {
 }
 
 fn points(rank: Rank?, top: Int) -> Points {
+  claim if not is_within(rank, top) { result == 0 }
+  claim if rank is some(found) and found <= top { is_rounded(result.units, 1_000_000, found) }
+
   Points(1).div(place(rank, top) else return 0, :half_up)
+}
+
+spec fn is_within(rank: Rank?, limit: Int) -> Bool { rank is some(found) and found <= limit }
+
+// It's the whole number nearest to the fraction, or the higher of two.
+spec fn is_rounded(whole: Int, numerator: Int, denominator: Int) -> Bool {
+  (2 * whole - 1) * denominator <= 2 * numerator < (2 * whole + 1) * denominator
+}
+
+// A good answer was among the top results, and now you'd have to read further to find one.
+pub spec fn has_fallen(from: Rank?, to: Rank?, top: Int) -> Bool {
+  from is some(rank) and rank <= top and not is_within(to, rank)
 }
 
 fn Outcome.is_worse(self, top: Int) -> Bool { is_ahead(@before, @after, top) }
 
 // Returns the positions of the worse outcomes: `must` ones first, and then those that lose most.
 pub fn worst_first(outcomes: [Outcome], top: Int) -> List<Size> {
+  claim result.all_distinct(position => position)
+  claim every position in result { position < outcomes.size }
+  claim every position, outcome in outcomes {
+    result.has(position) == has_fallen(outcome.before, outcome.after, top)
+  }
+
   var positions = List<Size>()
   for position, outcome in outcomes {
     if outcome.is_worse(top) { positions.push(position) }
@@ -45,6 +66,8 @@ pub data Tally { quality: Points, found: Size, better: Size, worse: Size, broken
 pub fn Tally.of(outcomes: [Outcome], top: Int) -> Tally {
   require not outcomes.is_empty()
 
+  claim is_tally(result, outcomes, top)
+
   Tally {
     quality: quality(outcomes, top),
     found: outcomes.count(outcome => place(outcome.after, top) is not none),
@@ -52,6 +75,20 @@ pub fn Tally.of(outcomes: [Outcome], top: Int) -> Tally {
     worse: outcomes.count(outcome => outcome.is_worse(top)),
     broken: outcomes.count(outcome => outcome.is_must and outcome.is_worse(top)),
   }
+}
+
+pub spec fn is_tally(tally: Tally, outcomes: [Outcome], top: Int) -> Bool {
+  tally.found == outcomes.count(outcome => is_within(outcome.after, top))
+    and tally.better == outcomes.count(outcome => has_fallen(outcome.after, outcome.before, top))
+    and tally.worse == outcomes.count(outcome => has_fallen(outcome.before, outcome.after, top))
+    and tally.broken == outcomes.count(
+      outcome => outcome.is_must and has_fallen(outcome.before, outcome.after, top)
+    )
+    and is_rounded(
+      tally.quality.units,
+      outcomes.sum(outcome => points(outcome.after, top).units * outcome.times),
+      outcomes.sum(outcome => outcome.times),
+    )
 }
 
 pub fn Tally.is_before(self, other: Tally) -> Bool {

@@ -141,6 +141,13 @@ fn compare(articles: cli.File, queries: cli.File, options: Options, is_brief: Bo
 
 // Returns whether a candidate won.
 fn tune(articles: cli.File, queries: cli.File, options: Options, own: TuneOptions) -> Bool {
+  claim before Tuning.of(_, judged, tried, top) {
+    last input.judged_queries returned kept
+      and judged == kept
+      and tried == options.candidates(own.weights)
+      and top == options.top
+  }
+
   saved_queries = input.read_queries(queries)
   catalog = input.read_catalog(articles)
   judged = input.judged_queries(queries.text(), saved_queries, catalog)

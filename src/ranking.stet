@@ -29,6 +29,7 @@ pub fn Found.hit(self, article: Match, settings: Settings) -> Hit {
 pub fn Found.rank(self, settings: Settings) -> List<Hit> {
   claim is_ranked(result)
   claim result.size == @matches.size
+  claim is_permutation(result, @matches.map(article => @hit(article, settings)))
   claim every hit in result {
     any article in @matches { hit.number == article.number }
   }
@@ -47,15 +48,74 @@ pub type Rank = Int where it >= 1
 // For each of the settings, returns the best rank among the wanted articles, or none if they don't
 // match. It only counts the articles that are ahead, which is much quicker than sorting them all.
 pub fn Found.best_ranks(self, wanted: [Number], all_settings: [Settings]) -> List<Rank?> {
+  claim result.size == all_settings.size
+  claim every at, settings in all_settings { @has_best_rank(settings, wanted, result[at]) }
+
   numbers = Set.of(wanted)
   matched = @matches.filter(article => numbers.has(article.number))
-  all_settings.map(settings => @best_rank(matched, settings))
+  var ranks = List<Rank?>()
+  for done, settings in all_settings {
+    invariant ranks.size == done
+    invariant every at, own in ranks { @has_best_rank(all_settings[at], wanted, own) }
+
+    hits = in_order(matched.map(article => @hit(article, settings)))
+    rank: Rank? = if hits.first() is some(best) { @rank_of(best, settings) } else { none }
+
+    prove if @rank(settings) returns ranked { is_best_rank(rank, ranked, wanted) } by {
+      prove every hit in hits { @rank(settings).has(hit) and wanted.has(hit.number) }
+      prove every hit in @rank(settings) {
+        if wanted.has(hit.number) { hits.has(hit) }
+      }
+    }
+
+    ranks.push(rank)
+  }
+
+  ranks
 }
 
-fn Found.best_rank(self, articles: [Match], settings: Settings) -> Rank? {
-  hits = in_order(articles.map(article => @hit(article, settings)))
-  best = try hits.first()
-  1 + @matches.count(article => @hit(article, settings).is_before(best))
+pub spec fn Found.has_best_rank(self, settings: Settings, wanted: [Number], rank: Rank?) -> Bool {
+  if @rank(settings) returns ranked { is_best_rank(rank, ranked, wanted) }
+}
+
+// It's where someone who reads down the hits first meets a wanted article.
+spec fn is_best_rank(rank: Rank?, hits: [Hit], wanted: [Number]) -> Bool {
+  match rank {
+    none => every hit in hits { not wanted.has(hit.number) }
+    some(best) => best <= hits.size
+      and wanted.has(hits[best - 1].number)
+      and every earlier in 0..best - 1 { not wanted.has(hits[earlier].number) }
+  }
+}
+
+// Returns the rank of a hit that `rank` would list.
+fn Found.rank_of(self, hit: Hit, settings: Settings) -> Rank {
+  spec ranked = @rank(settings)
+  claim if ranked.has(hit) {
+    result <= ranked.size
+      and ranked[result - 1] == hit
+      and every earlier in 0..result - 1 { ranked[earlier].is_before(hit) }
+  }
+
+  ahead = @matches.count(article => @hit(article, settings).is_before(hit))
+  proof if ranked.has(hit) { count_is_position(ranked, hit) }
+  1 + ahead
+}
+
+// In a ranking, a hit comes right after those that are before it.
+proof fn count_is_position(hits: [Hit], best: Hit) {
+  require is_ranked(hits), hits.has(best)
+
+  spec ahead = hits.count(hit => hit.is_before(best))
+  claim ahead < hits.size and hits[ahead] == best
+  claim every earlier in 0..ahead { hits[earlier].is_before(best) }
+
+  at = hits.find(best) else return
+  prove every hit in hits[..at] { hit.is_before(best) }
+  prove every hit in hits[at..] { not hit.is_before(best) }
+  count_join(hits[..at], hits[at..], hit => hit.is_before(best))
+  prove hits[..at] + hits[at..] == hits
+  prove ahead == at
 }
 
 pub fn Hit.is_before(self, other: Hit) -> Bool {

@@ -1,29 +1,64 @@
 // Tries many settings on the saved queries, and chooses the best.
 import ./index { Disagreement, Index }
 import ./input { SavedQuery }
-import ./judging { Outcome, Tally }
-import ./ranking { Rank }
+import ./judging { Outcome, Tally, has_fallen, is_tally }
+import ./ranking { Found, Rank }
 import ./scoring { Fields, Lengths, Settings, TitleWeight, compatible }
 
 pub const usual_weights: List<TitleWeight> = [2.0, 1.0, 4.0, 0.5, 8.0]
 
 // Returns every mix once, in the order that settles ties. A part that's none isn't fixed.
 pub fn candidates(lengths: Lengths?, fields: Fields?, weights: [TitleWeight]) -> List<Settings> {
-  var distinct = List<TitleWeight>()
-  for weight in weights { distinct.push_unique(weight) }
+  claim every mix in result {
+    weights.has(mix.title_weight) and is_allowed(mix.lengths, mix.fields, lengths, fields)
+  }
 
-  var mixes = List<Settings>()
-  for tried_lengths in [Lengths.exact, :coded] {
-    for tried_fields in [Fields.combined, :separate] {
-      for title_weight in distinct {
-        mixes.push(Settings { lengths: tried_lengths, fields: tried_fields, title_weight })
+  claim every own_lengths: Lengths {
+    every own_fields: Fields {
+      every weight in weights {
+        if is_allowed(own_lengths, own_fields, lengths, fields) {
+          any mix in result {
+            mix.lengths == own_lengths and mix.fields == own_fields and mix.title_weight == weight
+          }
+        }
       }
     }
   }
 
-  mixes.filter(
-    mix => mix.lengths == (lengths else mix.lengths) and mix.fields == (fields else mix.fields)
-  )
+  var distinct = List<TitleWeight>()
+  for done, weight in weights {
+    invariant every kept in distinct { weights.has(kept) }
+    invariant every seen in weights[..done] { distinct.has(seen) }
+
+    distinct.push_unique(weight)
+  }
+
+  all_lengths: List<Lengths> = if lengths is some(fixed) { [fixed] } else { [:exact, :coded] }
+  all_fields: List<Fields> = if fields is some(fixed) { [fixed] } else { [:combined, :separate] }
+  all_lengths.flat_map(own_lengths => {
+    all_fields.flat_map(own_fields => with_each_weight(own_lengths, own_fields, distinct))
+  })
+}
+
+fn with_each_weight(lengths: Lengths, fields: Fields, weights: [TitleWeight]) -> List<Settings> {
+  claim every mix in result {
+    mix.lengths == lengths and mix.fields == fields and weights.has(mix.title_weight)
+  }
+
+  claim every weight in weights {
+    any mix in result { mix.title_weight == weight }
+  }
+
+  weights.map(title_weight => Settings { lengths, fields, title_weight })
+}
+
+spec fn is_allowed(
+  own_lengths: Lengths,
+  own_fields: Fields,
+  lengths: Lengths?,
+  fields: Fields?,
+) -> Bool {
+  (lengths is none or lengths == own_lengths) and (fields is none or fields == own_fields)
 }
 
 // How one choice of settings did. It has an outcome for each judged query, in the file's order.
@@ -35,16 +70,78 @@ pub type Tuning {
   pub readonly old_row: Row,
   pub readonly rows: List<Row>,  // The candidates, in the table's order.
 }
+  claim @old_row.settings == compatible and is_row(@old_row, @judged, @old_row, @top)
+  claim every row in @rows { is_row(row, @judged, @old_row, @top) }
+  claim every later in 0..@rows.size {
+    every earlier in 0..later {
+      @rows[earlier].tally.quality >= @rows[later].tally.quality
+        and if @rows[earlier].tally.quality == @rows[later].tally.quality {
+          @rows[earlier].tally.worse <= @rows[later].tally.worse
+        }
+    }
+  }
+
+// The row's tally is for these queries, against the old search's ranks.
+spec fn is_row(row: Row, judged: [SavedQuery], old_row: Row, top: Int) -> Bool {
+  row.outcomes.size == judged.size
+    and old_row.outcomes.size == judged.size
+    and judged.size > 0
+    and is_tally(row.tally, row.outcomes, top)
+    and every at, outcome in row.outcomes {
+      outcome.times == judged[at].times
+        and outcome.is_must == judged[at].is_must
+        and outcome.before == old_row.outcomes[at].after
+    }
+}
 
 pub fn Tuning.of(index: Index, judged: [SavedQuery], tried: [Settings], top: Int) -> Tuning {
   require not judged.is_empty() and not tried.is_empty()
 
+  claim fails == (checked_find failed _)
+  claim if succeeds { result.judged == judged and result.top == top }
+  claim if succeeds { is_permutation(result.rows.map(row => row.settings), tried) }
+
+  // Each row is judged by the ranking that a search with its settings returns.
+  claim if succeeds {
+    every at, saved in judged {
+      any checked_find(_, asked) returned found {
+        asked == saved.query
+          and found.has_best_rank(compatible, saved.good, result.old_row.outcomes[at].after)
+          and every row in result.rows {
+            found.has_best_rank(row.settings, saved.good, row.outcomes[at].after)
+          }
+      }
+    }
+  }
+
   all_settings = [compatible] + tried
   var ranks = List<List<Rank?>>()
-  for saved in judged { ranks.push(best_ranks(index, saved, all_settings)) }
+  for done, saved in judged {
+    invariant ranks.size == done
+    invariant every at, own in ranks {
+      any checked_find(_, asked) returned found {
+        asked == judged[at].query
+          and own.size == all_settings.size
+          and every column, settings in all_settings {
+            found.has_best_rank(settings, judged[at].good, own[column])
+          }
+      }
+    }
+
+    // A query is looked up and checked just once, however many settings there are.
+    found = checked_find(index, saved.query)
+    ranks.push(found.best_ranks(saved.good, all_settings))
+  }
 
   var rows = List<Row>()
   for column, settings in all_settings {
+    invariant rows.size == column
+    invariant every earlier, row in rows {
+      identical(row.settings, all_settings[earlier])
+        and row.outcomes.size == judged.size
+        and every at, outcome in row.outcomes { outcome.after == ranks[at][earlier] }
+    }
+
     outcomes = List.filled_by(judged.size, at => Outcome {
       times: judged[at].times,
       is_must: judged[at].is_must,
@@ -60,17 +157,43 @@ pub fn Tuning.of(index: Index, judged: [SavedQuery], tried: [Settings], top: Int
   Tuning { judged, top, old_row, rows }
 }
 
-// A query is looked up and checked just once, however many settings there are.
-fn best_ranks(index: Index, saved: SavedQuery, all_settings: [Settings]) -> List<Rank?> {
-  found = index.find(saved.query)
-  if found.rank(compatible) != index.old_hits(saved.query) {
-    fail Disagreement { query: saved.query }
+fn checked_find(index: Index, query: Str) -> Found {
+  claim if succeeds {
+    any Index.find(_, asked) returned found { asked == query and identical(result, found) }
   }
 
-  found.best_ranks(saved.good, all_settings)
+  claim any Index.find(_, _) returned found {
+    any Index.old_hits(_, asked) returned hits {
+      asked == query and fails == (found.rank(compatible) != hits)
+    }
+  }
+
+  found = index.find(query)
+  if found.rank(compatible) != index.old_hits(query) { fail Disagreement { query } }
+  found
 }
 
 // Returns none if the old search should stay.
 pub fn Tuning.best(self) -> read Row? {
+  // The best beats the old search, and makes no `must` query worse.
+  claim if result is some(best) {
+    best.tally.quality > @old_row.tally.quality and not @breaks_a_must(best)
+  }
+
+  // No row that does so is passed over.
+  claim every position, row in @rows {
+    if row.tally.quality > @old_row.tally.quality and not @breaks_a_must(row) {
+      result is some(best) and any at in 0..=position { identical(@rows[at], best) }
+    }
+  }
+
   @rows.first_where(row => row.tally.broken == 0 and row.tally.quality > @old_row.tally.quality)
+}
+
+spec fn Tuning.breaks_a_must(self, row: Row) -> Bool {
+  any at, saved in @judged {
+    saved.is_must
+      and at < row.outcomes.size
+      and has_fallen(@old_row.outcomes[at].after, row.outcomes[at].after, @top)
+  }
 }
