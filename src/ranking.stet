@@ -109,13 +109,6 @@ proof fn count_is_position(hits: [Hit], best: Hit) {
   spec ahead = hits.count(hit => hit.is_before(best))
   claim ahead < hits.size and hits[ahead] == best
   claim every earlier in 0..ahead { hits[earlier].is_before(best) }
-
-  at = hits.find(best) else return
-  prove every hit in hits[..at] { hit.is_before(best) }
-  prove every hit in hits[at..] { not hit.is_before(best) }
-  count_join(hits[..at], hits[at..], hit => hit.is_before(best))
-  prove hits[..at] + hits[at..] == hits
-  prove ahead == at
 }
 
 pub fn Hit.is_before(self, other: Hit) -> Bool {

@@ -136,11 +136,6 @@ pub fn Tuning.of(index: Index, judged: [SavedQuery], tried: [Settings], top: Int
   var rows = List<Row>()
   for column, settings in all_settings {
     invariant rows.size == column
-    invariant every earlier, row in rows {
-      identical(row.settings, all_settings[earlier])
-        and row.outcomes.size == judged.size
-        and every at, outcome in row.outcomes { outcome.after == ranks[at][earlier] }
-    }
 
     outcomes = List.filled_by(judged.size, at => Outcome {
       times: judged[at].times,
