@@ -36,7 +36,8 @@ None.
   a query counts once. One that's archived, unknown or has none of the words counts as not found.
 - Good answers that move down don't change `compare`'s exit code.
 - `compare` checks a saved query's `times` and `must`, but accepts a `must` query that `tune` would
-  skip. A query that's on two lines of the file counts as two.
+  skip. A query that's on two lines of the file counts as two. `times` is written as an article
+  number is, with no point or exponent.
 - `tune` rounds each query's points to six places, and then the quality, with halves going up. It
   compares and sorts by those rounded numbers, but `better` and `worse` go by places.
 - Candidates are listed by falling quality, then fewer worse, then exact before coded, then combined

@@ -2,7 +2,8 @@
 
 Ranks a knowledge base's articles by BM25 over combined, weighted fields and true lengths, and
 explains how that differs from the older Go search in oldsearch/. That one keeps each length in one
-byte, and scores titles and bodies separately. It still splits and counts the words.
+byte, and scores titles and bodies separately. It still splits and counts the words. `tune` says
+which settings answer your saved questions best.
 
 Build it with `stet build`, which needs Go 1.23 or later and a C compiler. The program is tmp/main,
 and needs the folder main.foreign beside it.
@@ -53,6 +54,42 @@ A swap is reported when an article in the new top 10 has passed one in the old t
 
 Here the old search gave "password" in a short title more than both words in a body.
 
+## Choosing the settings
+
+`tune` tries every mix of `--lengths`, `--fields` and the title weights 2, 1, 4, 0.5 and 8 on the
+saved queries. Giving one of the three scoring options fixes that part. A saved query may say how
+many `times` it's asked (1 to 1000000, default 1), and that it `must` not get worse (default false).
+
+    $ cat demo/tuning.jsonl
+    {"query": "reset", "good": [103], "times": 9}
+    {"query": "expenses", "good": [109], "must": true}
+    {"query": "password", "good": [103], "times": 3}
+    {"query": "reset password", "good": [102]}
+    {"query": "leave"}
+    $ tmp/main tune demo/articles.jsonl demo/tuning.jsonl --lengths exact --fields combined --weights 0.5,1,2 --brief
+    Queries: 4 judged, 1 skipped.
+     quality  found  better  worse  broken  options
+    0.571429      4       0      0       0  --compat
+    0.928571      4       2      2       1  --lengths exact --fields combined --title-weight 0.5
+    0.857143      4       1      1       0  --lengths exact --fields combined --title-weight 2
+    0.821429      4       1      2       1  --lengths exact --fields combined --title-weight 1
+    Best: --lengths exact --fields combined --title-weight 2
+
+    == reset password
+    Fell from 1 to 2.
+
+A query is judged if one of its good answers is a live article, and otherwise skipped. Its place is
+the best rank among its good answers. It's a miss if that's beyond `--top`, or none of them matches.
+- `quality` is the mean of 1/place, or 0 for a miss, weighted by `times`.
+- `found` counts the judged queries that aren't misses.
+- `better` and `worse` compare places with the old search's, which is the first row. Misses are all
+  equal, so a query that was already a miss can't get worse.
+- `broken` counts the `must` queries that are worse.
+
+The best is the first candidate that breaks nothing and has a higher quality than the old search.
+If there's none, it prints `Best: --compat`. Then come the queries that get worse with the best, or
+else with the first candidate. Without `--brief`, each has one swap, explained as `compare` does.
+
 ## Options
 
 | Option | Default | Meaning |
@@ -61,11 +98,13 @@ Here the old search gave "password" in a short title more than both words in a b
 | `--lengths exact\|coded` | exact | True lengths, or the old one-byte code |
 | `--fields combined\|separate` | combined | One BM25 score, or one for each field |
 | `--title-weight X` | 2 | What the title counts for, from 0.001 to 1000, where the body is 1 |
-| `--compat` | | The old settings: coded, separate and 2. It can't be used with those three options |
-| `--brief` | | For `compare`: leave out the swaps |
+| `--compat` | | The old settings: coded, separate and 2. It can't be used with those three options, or with `tune` |
+| `--weights X,Y` | 2,1,4,0.5,8 | For `tune`: the title weights to try. It can't be used with `--title-weight` |
+| `--brief` | | For `compare` and `tune`: leave out the swaps |
 
 It exits with 2 for a wrong option or input, and with 3 if output was lost. 1 means that the
-compatibility settings didn't give the old ranking, which is a bug.
+compatibility settings didn't give the old ranking, which is a bug. `tune` also exits with 2 if no
+query is judged or a `must` query would be skipped, and with 4 if its report says `Best: --compat`.
 
 ## Limits
 
@@ -92,7 +131,7 @@ The proofs are about calls that return, and don't rule out a panic.
   number of live articles. Every count and length that's scored or averaged is the Go code's too.
   That no count is left out of a score, or used twice, is only tested.
 - **Old results.** A comparison's old ranks and scores are the ones that the Go code returned.
-- **Swaps.** Every swap as defined above is found, once, and nothing else is. The report builds one
+- **Swaps.** Every swap as defined above is found, once, and nothing else is. `compare` builds one
   word table for each, for the `--top` that was given. A change is listed as a cause exactly when it
   would put the two articles in their new order by itself. That the report prints those tables and
   causes, and how it words them, is only tested.
@@ -100,12 +139,19 @@ The proofs are about calls that return, and don't rule out a panic.
   scores that it was ranked by, and no part of a score is put down to another word.
 - **Good answers.** Given a comparison, a good answer is said to have moved up, moved down or stayed
   exactly when it did, and otherwise gets the right reason. The totals are only tested.
-- **Options.** The scoring options give the settings in the table above, and both commands
-  rank by those.
+- **Options.** The scoring options give the settings in the table above, and `search` and
+  `compare` rank by those.
+- **Tuning.** Given the saved queries, those with a live good answer are judged, and no others. Each
+  candidate has one row. A row's place for a query is where its first good answer is in the ranking
+  that `search` makes with the row's settings. Its quality and counts follow from those places as
+  described above, and rows go by falling quality and then fewer worse.
+- **The best.** It has a higher quality than the old search, and makes no `must` query worse. No
+  earlier row does both, and if any row does, there is a best. Printing it and the rows is only tested.
 
-**Checked on every run:** `compare` checks that the compatibility settings give the Go module's exact
-order and scores for each saved query, and so does a `search` with those settings. It's proved that
-neither returns a ranking without passing that check, and that the program exits with 1 if it fails.
+**Checked on every run:** `compare` checks that the compatibility settings give the Go module's
+exact order and scores for each saved query, and so does a `search` with those settings. `tune`
+checks each judged query. It's proved that none returns a ranking without passing that check, and
+that the program exits with 1 if it fails.
 
 **Only tested**
 - The compatibility settings agree with the Go module on generated articles, on 20,000 at once, and
@@ -114,9 +160,14 @@ neither returns a ranking without passing that check, and that the program exits
 - The arithmetic of a score: BM25, a rarity, an average and the one-byte code.
 - Deleting the archived articles changes no score. The proofs above don't show that the Go code
   gives the same counts each time that it gets the same articles.
-- All that both commands print is what a plain model prints (src/model.tests), for generated
-  articles, queries and values of `--top`, and seven mixes of the scoring options.
+- Deleting them changes nothing in `tune`'s report either.
+- Which candidates `tune`'s options give, the order of rows that tie, and that a row's printed
+  options read back as its settings.
+- Which worse queries `tune` lists, their order, and that each one's swap is one that `compare` prints.
+- All that the commands print is what a plain model prints (src/model.tests), for generated
+  articles, queries and values of `--top`, and seven mixes of the scoring options (twelve for `tune`).
 - Reading the files and the command line, the other exit codes, and all the Go code.
 
 With 100,000 articles (130 MB), a search took about 9 seconds, nearly all of it to count the words.
-Comparing 1,000 queries took about 45 seconds and 1 GB of memory.
+Comparing 1,000 queries took about 45 seconds and 1 GB of memory. On a similar input, `tune` tried
+its 20 candidates in about 1.3 times as long as one `compare` took.
