@@ -170,4 +170,4 @@ that the program exits with 1 if it fails.
 
 With 100,000 articles (130 MB), a search took about 9 seconds, nearly all of it to count the words.
 Comparing 1,000 queries took about 45 seconds and 1 GB of memory. On a similar input, `tune` tried
-its 20 candidates in about 1.3 times as long as one `compare` took.
+its 20 candidates in about 1.5 times as long as one `compare` took.
