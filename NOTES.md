@@ -1,7 +1,11 @@
 # Notes
 
 ## Open questions
-None.
+- **With `--words`, should a table still add up?** The ticket asks for just the N words, but then
+  the rows fall short of `(all)` whenever a word that's left out scored anything, against rule 6.
+  For "reset password" in the demo, `--words 1` would explain 1.916220 of #103's 4.137597. The
+  ticket doesn't name that rule, so it's kept: just those tables get one more row, `(other)`, with
+  the left-out words' totals. If you'd rather not have the row, rule 6 needs an exception.
 
 ## Rules that must always hold
 1. With the compatibility settings on, I get exactly the old order.
@@ -9,12 +13,17 @@ None.
 3. An archived article never appears in my results.
 4. An archived article never changes how rare a word is, or anything else about a score.
 5. Every swap in the results that I look at is reported, and nothing else is called a swap.
-6. An explanation's words add up to the scores that decided the order.
+6. An explanation's words add up to the scores that decided the order. Those that `--words` leaves
+   out count through the `(other)` row.
 7. A good answer is only said to have moved up if it did.
 8. The options in a row of `tune`'s table, given to `search`, yield exactly the places that the row
    was judged by.
 9. A candidate that's named best beats the old search's quality, and makes no `must` query worse.
 10. Deleting the archived articles changes nothing in `tune`'s report.
+11. No word that `--words` leaves out has a larger gain, up or down, than a word that it lists.
+12. `--words` never changes a rank, a score, which swaps are reported, or which settings are named
+    best.
+13. Without `--words`, a swap's table lists every word, in the query's order.
 
 ## Other rules that a user would notice
 - The old search is the module in oldsearch/, as it's written. It skips archived articles too.
@@ -48,3 +57,6 @@ None.
   `times`, then in file order. Each one's swap is between the good answer with the best old rank and
   the article with the best new rank among those that passed it.
 - `tune` checks both files before it searches, and prints no report if it exits with 1 or 2.
+- `--words` goes after the command's name, as `--brief` does. Its N is checked even with `--brief`.
+- The `(other)` row is there exactly when a left-out word adds to an old or new score of either
+  article, even if its gain is 0. It isn't one of the N, and always comes after them.
