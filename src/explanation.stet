@@ -52,6 +52,64 @@ spec fn part_of(found: Found, article: Match, uses: [Use], term: Int, settings: 
   uses.sum(use => if use.term == term { found.word_score(article, use, settings).units } else { 0 })
 }
 
+// What one word, or several together, gave the two articles of a swap.
+pub data Effect { riser: Share, faller: Share }
+
+// How much it added to the riser's lead, or took from it.
+pub fn Effect.gain(self) -> Score {
+  (@riser.after - @faller.after) - (@riser.before - @faller.before)
+}
+
+fn Effect.has_score(self) -> Bool {
+  @riser.before != 0 or @riser.after != 0 or @faller.before != 0 or @faller.after != 0
+}
+
+// The effect of the query's term at this index.
+pub data WordRow { term: Size, effect: Effect }
+
+// The rows of a swap's table. `other` is the total of the words that aren't listed, so that the
+// rows still add up to the scores. It's none if those words scored nothing.
+pub data Breakdown { listed: List<WordRow>, other: Effect? }
+
+pub type WordLimit = Int where it >= 1, "must be at least 1"
+
+// Takes each article's shares. With a limit, it lists that many words, by the size of their gains.
+// Without one, it lists them all in the query's order.
+pub fn Breakdown.of(riser: [Share], faller: [Share], word_limit: WordLimit?) -> Breakdown {
+  require riser.size == faller.size
+
+  var listed = List.filled_by(riser.size, term => WordRow {
+    term,
+    effect: Effect { riser: riser[term], faller: faller[term] },
+  })
+
+  limit = word_limit else return Breakdown { listed, other: none }
+  listed.sort_with((first, second) => first.is_before(second))
+  left_out = listed.split_off(min(limit, listed.size))
+  other = Effect {
+    riser: total(left_out.map(row => row.effect.riser)),
+    faller: total(left_out.map(row => row.effect.faller)),
+  }
+
+  Breakdown { listed, other: if other.has_score() { other } else { none } }
+}
+
+fn WordRow.is_before(self, other: WordRow) -> Bool {
+  (size, other_size) = (@effect.gain().abs(), other.effect.gain().abs())
+  size > other_size or (size == other_size and @term < other.term)
+}
+
+fn total(parts: [Share]) -> Share {
+  Share {
+    counts: Counts {
+      title: u32(parts.sum(part => part.counts.title)),
+      body: u32(parts.sum(part => part.counts.body)),
+    },
+    before: parts.sum(part => part.before),
+    after: parts.sum(part => part.after),
+  }
+}
+
 // A way in which the new settings may differ from the old.
 pub table Change | description: Str {
   lengths        | "true lengths"

@@ -51,3 +51,34 @@ test "a swap may need two changes at once" {
   articles = [article(1, "vpn", padded("", 1023)), article(2, "vpn", padded("", 960))]
   expect causes_of_swap(articles, "vpn").is_empty()
 }
+
+// A word that's once in an article's body.
+fn share(before: Score, after: Score) -> Share {
+  Share { counts: Counts { title: 0, body: 1 }, before, after }
+}
+
+const unused = Share { counts: Counts { title: 0, body: 0 }, before: 0, after: 0 }
+
+test "a limit lists the largest gains, up or down, with ties in the query's order" {
+  // The gains are 0, +0.3, -0.8, -0.3 and +0.8.
+  riser = [unused, share(1.0, 1.3), share(1.0, 0.2), unused, unused]
+  faller = [unused, unused, unused, share(1.0, 1.3), share(1.0, 0.2)]
+  limit = each(1, 2, 3, 4, 5, 6, Int.max_value())
+  expect Breakdown.of(riser, faller, limit).listed.map(row => row.term)
+    == [2, 4, 1, 3, 0].first_items(limit)
+  expect Breakdown.of(riser, faller, none).listed.map(row => row.term) == [0, 1, 2, 3, 4]
+  expect Breakdown.of([], [], limit) == Breakdown { listed: [], other: none }
+}
+
+test "the words that are left out are added up, unless they scored nothing" {
+  // The two in the middle have scores, though they gain nothing.
+  riser = [share(1.0, 3.0), share(0.5, 0.5), share(0.2, 0.3), share(0, 0)]
+  faller = [unused, unused, share(0.1, 0.2), unused]
+  expect Breakdown.of(riser, faller, 1).other == Effect {
+    riser: Share { counts: Counts { title: 0, body: 3 }, before: 0.7, after: 0.8 },
+    faller: share(0.1, 0.2),
+  }
+
+  expect Breakdown.of(riser, faller, each(3, 4, 5)).other is none
+  expect Breakdown.of(riser, faller, none).other is none
+}
