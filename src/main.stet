@@ -9,6 +9,7 @@ import io
 import system
 import ./answers { Verdict }
 import ./comparison { Comparison }
+import ./explanation { WordLimit }
 import ./index { Disagreement, Index }
 import ./input { BadInput }
 import ./judging
@@ -42,17 +43,19 @@ type Command =
   | tune(articles: cli.File, queries: cli.File, TuneOptions)
 
 data CompareOptions {
-  brief: Bool,  // don't explain the swaps
-}
-
-CompareOptions is cli.Cli
-
-data TuneOptions {
-  weights: Weights?,  // try these title weights (default: 2,1,4,0.5,8)
+  words: WordLimit?,  // list only the N words with the largest gain, up or down, in each swap
   brief: Bool,        // don't explain the swaps
 }
 
-TuneOptions is cli.Cli { weights as "--weights X,Y" }
+CompareOptions is cli.Cli { words as "--words N" }
+
+data TuneOptions {
+  weights: Weights?,  // try these title weights (default: 2,1,4,0.5,8)
+  words: WordLimit?,  // list only the N words with the largest gain, up or down, in each swap
+  brief: Bool,        // don't explain the swaps
+}
+
+TuneOptions is cli.Cli { weights as "--weights X,Y", words as "--words N" }
 
 data Weights { listed: List<TitleWeight> }
 
@@ -110,11 +113,11 @@ fn search(articles: cli.File, query: Str, options: Options) {
   io.write_stdout(report.results(index.catalog, hits.first_items(options.top)))
 }
 
-fn compare(articles: cli.File, queries: cli.File, options: Options, is_brief: Bool) {
+fn compare(articles: cli.File, queries: cli.File, options: Options, own: CompareOptions) {
   // The table and the swaps are for the results that were asked for.
   claim before Comparison.of(_, _, settings) { settings == options.settings() }
   claim before report.moves(_, _, top) { top == options.top }
-  claim before report.each_swap(_, top, _) { top == options.top }
+  claim before report.each_swap(_, top, _, _) { top == options.top }
 
   saved_queries = input.read_queries(queries)
   index = Index.new(input.read_catalog(articles))
@@ -131,7 +134,10 @@ fn compare(articles: cli.File, queries: cli.File, options: Options, is_brief: Bo
         verdicts.push(verdict)
       }
 
-      if not is_brief { report.each_swap(compared, options.top, text => add(text)) }
+      if not own.brief {
+        report.each_swap(compared, options.top, own.words, text => add(text))
+      }
+
       add("\n")
     }
 
@@ -163,7 +169,7 @@ fn tune(articles: cli.File, queries: cli.File, options: Options, own: TuneOption
 
     // Searching again takes less memory than keeping every query's matches.
     compared = Comparison.of(index, saved.query, shown.settings)
-    text.add(report.one_swap(compared, compared.swap_behind_fall(saved.good)))
+    text.add(report.one_swap(compared, compared.swap_behind_fall(saved.good), own.words))
   }
 
   io.write_stdout(text)
@@ -174,7 +180,7 @@ fn tune(articles: cli.File, queries: cli.File, options: Options, own: TuneOption
 fn run(options: Options) -> u8 {
   match options.command {
     :search(articles, words) => search(articles, words.join(" "), options)
-    :compare(articles, queries, own) => compare(articles, queries, options, own.brief)
+    :compare(articles, queries, own) => compare(articles, queries, options, own)
     :tune(articles, queries, own) => if not tune(articles, queries, options, own) { return 4 }
   }
 

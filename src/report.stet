@@ -4,11 +4,11 @@ import unicode
 import ./answers { Verdict }
 import ./catalog { Catalog, Number }
 import ./comparison { Comparison, Move, Swap, SwapFinder, is_noticed }
-import ./explanation { Change, Share }
+import ./explanation { Breakdown, Change, Effect, Share, WordLimit }
 import ./judging { Outcome, Tally }
 import ./old_search { Counts }
 import ./ranking { Hit, Match }
-import ./scoring { Score, Settings }
+import ./scoring { Settings }
 import ./tuning { Tuning }
 
 pub fn results(catalog: Catalog, hits: [Hit]) -> Text {
@@ -96,9 +96,9 @@ pub fn options_text(settings: Settings) -> Text {
 }
 
 // Passes on one swap's explanation at a time, since a large `top` can give very many.
-pub fn each_swap<E>(compared: Comparison, top: Int, add: fn(Text) fails E) {
+pub fn each_swap<E>(compared: Comparison, top: Int, word_limit: WordLimit?, add: fn(Text) fails E) {
   // It explains each swap once, and nothing else.
-  claim before word_table(_, swap, riser, faller) {
+  claim before word_table(_, swap, riser, faller, _) {
     compared.moves.has(swap.riser)
       and compared.moves.has(swap.faller)
       and is_noticed(swap.riser, swap.faller, top)
@@ -131,11 +131,14 @@ pub fn each_swap<E>(compared: Comparison, top: Int, add: fn(Text) fails E) {
   var finder = SwapFinder.new(compared.moves, top)
   while finder.next_swaps() is some(swaps) {
     invariant finder.moves == compared.moves and finder.top == top
-    invariant every word_table(_, shown, _, _) returned _ { shown.riser.after.rank <= finder.done }
+    invariant every word_table(_, shown, _, _, _) returned _ {
+      shown.riser.after.rank <= finder.done
+    }
+
     invariant are_explained(compared.moves, finder.done, top)
 
     for at, swap in swaps {
-      invariant every word_table(_, shown, _, _) returned _ {
+      invariant every word_table(_, shown, _, _, _) returned _ {
         shown.riser.after.rank < finder.done or swaps[..at].has(shown)
       }
 
@@ -144,25 +147,31 @@ pub fn each_swap<E>(compared: Comparison, top: Int, add: fn(Text) fails E) {
 
       riser = matches[positions.get(swap.riser.number) else panic("a ranked article matched")]
       faller = matches[positions.get(swap.faller.number) else panic("a ranked article matched")]
-      add(swap_text(compared, swap, riser, faller))
+      add(swap_text(compared, swap, riser, faller, word_limit))
     }
   }
 }
 
 // Explains one of the comparison's swaps, just as `each_swap` would.
-pub fn one_swap(compared: Comparison, swap: Swap) -> Text {
+pub fn one_swap(compared: Comparison, swap: Swap, word_limit: WordLimit?) -> Text {
   matches = compared.found.matches
   riser = matches.first_where(article => article.number == swap.riser.number)
     else panic("a ranked article matched")
   faller = matches.first_where(article => article.number == swap.faller.number)
     else panic("a ranked article matched")
-  swap_text(compared, swap, riser, faller)
+  swap_text(compared, swap, riser, faller, word_limit)
 }
 
-fn swap_text(compared: Comparison, swap: Swap, riser: Match, faller: Match) -> Text {
+fn swap_text(
+  compared: Comparison,
+  swap: Swap,
+  riser: Match,
+  faller: Match,
+  word_limit: WordLimit?,
+) -> Text {
   causes = explanation.causes(compared.found, riser, faller, compared.settings)
   "\n#{riser.number} passed #{faller.number}. {cause_sentence(causes)}\n"
-    + indented(word_table(compared, swap, riser, faller))
+    + indented(word_table(compared, swap, riser, faller, word_limit))
 }
 
 spec fn has_swap(all_moves: [Move], riser_number: Int, faller_number: Int, top: Int) -> Bool {
@@ -187,7 +196,7 @@ spec fn are_explained(all_moves: [Move], count: Int, top: Int) -> Bool {
 }
 
 spec fn is_explained(swap: Swap) -> Bool {
-  any word_table(_, shown, _, _) returned _ { shown == swap }
+  any word_table(_, shown, _, _, _) returned _ { shown == swap }
 }
 
 fn cause_sentence(causes: [Change]) -> Text {
@@ -195,7 +204,13 @@ fn cause_sentence(causes: [Change]) -> Text {
   "Enough alone: {causes.map(cause => cause.description).join(", or ")}."
 }
 
-fn word_table(compared: Comparison, swap: Swap, riser: Match, faller: Match) -> Text {
+fn word_table(
+  compared: Comparison,
+  swap: Swap,
+  riser: Match,
+  faller: Match,
+  word_limit: WordLimit?,
+) -> Text {
   up = "#{riser.number}"
   down = "#{faller.number}"
   var rows: List<List<Text>> = [
@@ -204,32 +219,35 @@ fn word_table(compared: Comparison, swap: Swap, riser: Match, faller: Match) -> 
 
   riser_shares = explanation.shares(compared.found, riser, compared.settings)
   faller_shares = explanation.shares(compared.found, faller, compared.settings)
-  for position, term in compared.found.terms {
-    rows.push(share_row(term.word, riser_shares[position], faller_shares[position]))
+  breakdown = Breakdown.of(riser_shares, faller_shares, word_limit)
+  for row in breakdown.listed {
+    rows.push(effect_row(compared.found.terms[row.term].word, row.effect))
   }
 
+  if breakdown.other is some(other) { rows.push(effect_row("(other)", other)) }
+
   // These totals are the scores that the articles were ranked by, and not sums of the rows.
-  rows.push(
-    share_row(
-      "(all)",
-      Share {
-        counts: riser.lengths,
-        before: swap.riser.before.score,
-        after: swap.riser.after.score,
-      },
-      Share {
-        counts: faller.lengths,
-        before: swap.faller.before.score,
-        after: swap.faller.after.score,
-      },
-    )
-  )
+  whole = Effect {
+    riser: Share {
+      counts: riser.lengths,
+      before: swap.riser.before.score,
+      after: swap.riser.after.score,
+    },
+    faller: Share {
+      counts: faller.lengths,
+      before: swap.faller.before.score,
+      after: swap.faller.after.score,
+    },
+  }
+
+  rows.push(effect_row("(all)", whole))
   rows.push(["(coded)", coded_text(riser.lengths), coded_text(faller.lengths)])
   unicode.format_table(rows, [unicode.Align.left] + List.filled(7, unicode.Align.right))
 }
 
-fn share_row(label: Str, riser: Share, faller: Share) -> List<Text> {
-  gain: Score = (riser.after - faller.after) - (riser.before - faller.before)
+fn effect_row(label: Str, effect: Effect) -> List<Text> {
+  Effect { riser, faller } = effect
+  gain = effect.gain()
   [
     label,
     counts_text(riser.counts),
