@@ -320,7 +320,16 @@ const scorings: List<(Text, Rules)> = [
   ),
 ]
 
-fn expect_model_output(listed: [Article], queries: [Query], scoring: Size, top: Int?) {
+// A generated query has at most four different words.
+type FewWords = Int where 1 <= it <= 5
+
+fn expect_model_output(
+  listed: [Article],
+  queries: [Query],
+  scoring: Size,
+  top: Int?,
+  word_limit: FewWords,
+) {
   (chosen, rules) = scorings[scoring]
   options = if top is some(count) { "{chosen} --top {count}" } else { chosen }
   write_file("listed", listed.map(one => json.encode(one)).join("\n"))
@@ -335,6 +344,9 @@ fn expect_model_output(listed: [Article], queries: [Query], scoring: Size, top: 
   expect run_command("compare listed queries --brief {options}") == CommandResult { stdout: brief }
   whole = model.compare_report(listed, queries, rules, top else 10, is_brief: false)
   expect run_command("compare listed queries {options}") == CommandResult { stdout: whole }
+  cut = model.compare_report(listed, queries, rules, top else 10, is_brief: false, word_limit)
+  expect run_command("compare listed queries --words {word_limit} {options}")
+    == CommandResult { stdout: cut }
 }
 
 // The words and good answers of a few queries. Each query costs a run of the program.
@@ -345,6 +357,7 @@ test "both commands print what a plain model does" (
   asked: Asked,
   choice: u8,
   top: Top?,
+  word_limit: FewWords,
 ) with scenarios {
   queries = asked.map(((words, good)) => Query {
     query: text_of(words),
@@ -353,7 +366,7 @@ test "both commands print what a plain model does" (
 
   scoring = each(0..scorings.size)
   with_tool(() => {
-    _ = expect_model_output(articles_of(drafts), queries, scoring, top)
+    _ = expect_model_output(articles_of(drafts), queries, scoring, top, word_limit)
   })
 }
 
@@ -383,7 +396,7 @@ test "they do when there are more matches than --top, and many swaps and ties" w
 
   scoring = each(0..scorings.size)
   top: Int? = each(none, 3, 12)
-  with_tool(() => expect_model_output(listed, queries, scoring, top))
+  with_tool(() => expect_model_output(listed, queries, scoring, top, FewWords(1 + scoring % 3)))
 }
 
 const demo_articles: [u8] = embed "../demo/articles.jsonl"
@@ -676,12 +689,18 @@ data Judgment { words: List<Word>, good: List<u8>, times: input.Times, is_must: 
 type Judgments = List<Judgment> where it.size <= 6
 
 // Writes both files, and returns what tune makes of them, which has to be what the model does.
-fn tune_as_model(listed: [Article], queries: [Query], top: Int) -> CommandResult {
+fn tune_as_model(
+  listed: [Article],
+  queries: [Query],
+  top: Int,
+  word_limit: Int? = none,
+) -> CommandResult {
   write_file("listed", listed.map(one => json.encode(one)).join("\n"))
   write_file("queries", queries.map(saved => json.encode(saved)).join("\n"))
-  outcome = run_command("tune listed queries --weights 3,0.25,3,1.5 --top {top}")
+  words: Text = if word_limit is some(count) { " --words {count}" } else { "" }
+  outcome = run_command("tune listed queries --weights 3,0.25,3,1.5 --top {top}{words}")
   expect (outcome.exit_code, outcome.stdout)
-    == model.tune_report(listed, queries, [3.0, 0.25, 1.5], top)
+    == model.tune_report(listed, queries, [3.0, 0.25, 1.5], top, word_limit)
   outcome
 }
 
@@ -689,6 +708,7 @@ test "tune prints what the model does, with or without the archived articles" (
   drafts: List<Draft>,
   judgments: Judgments,
   top: Top,
+  word_limit: FewWords,
 ) with scenarios {
   listed = articles_of(drafts)
   queries = judgments.map(judgment => Query {
@@ -701,6 +721,7 @@ test "tune prints what the model does, with or without the archived articles" (
   with_tool(() => {
     expect tune_as_model(listed, queries, top)
       == tune_as_model(listed.filter(kept => not kept.is_archived), queries, top)
+    _ = tune_as_model(listed, queries, top, word_limit)
   })
 }
 
@@ -730,6 +751,7 @@ test "it does when answers rise and fall, and its swaps are ones that compare pr
     for top in [4, 10] {
       outcome = tune_as_model(listed, queries, top)
       expect outcome == tune_as_model(live, queries, top)
+      expect tune_as_model(listed, queries, top, 1) == tune_as_model(live, queries, top, 1)
 
       lines = outcome.stdout.lines()
       first_options = lines[3][lines[1].size - "options".size..]

@@ -101,6 +101,7 @@ pub fn compare_report(
   rules: Rules,
   top: Int,
   is_brief: Bool,
+  word_limit: Int? = none,
 ) -> Text {
   pages = pages_of(articles)
   var report = "", changed = 0, outcomes = List<Text>()
@@ -122,7 +123,7 @@ pub fn compare_report(
       for faller in after[rank_in(after, riser.number)..] {
         old_rank = rank_in(before, faller.number)
         if is_brief or old_rank > top or old_rank > rank_in(before, riser.number) { continue }
-        report.add(swap_text(pages, words, rules, riser, faller))
+        report.add(swap_text(pages, words, rules, riser, faller, word_limit))
       }
     }
 
@@ -172,7 +173,14 @@ fn tally(outcomes: [Text]) -> Text {
   "Good answers: {up} moved up, {down} moved down, {stayed} stayed, {rest} not found.\n"
 }
 
-fn swap_text(pages: [Page], words: [Text], rules: Rules, riser: Page, faller: Page) -> Text {
+fn swap_text(
+  pages: [Page],
+  words: [Text],
+  rules: Rules,
+  riser: Page,
+  faller: Page,
+  word_limit: Int?,
+) -> Text {
   trials = [
     ("true lengths", Rules { ..old_rules, is_coded: rules.is_coded }),
     ("combined fields", Rules { ..old_rules, is_separate: rules.is_separate }),
@@ -194,9 +202,15 @@ fn swap_text(pages: [Page], words: [Text], rules: Rules, riser: Page, faller: Pa
     ["word", "in {up}", "in {down}", "old {up}", "old {down}", "new {up}", "new {down}", "gain"],
   ]
   pair: List<Page> = [riser, faller]
-  for word in words {
-    counts = pair.map(page => "{uses_in(page.title, word)}+{uses_in(page.body, word)}")
-    rows.push(concat_row(word, counts, score_cells(pages, pair, [word], rules)))
+  listed = listed_words(pages, pair, words, rules, word_limit)
+  for word in listed {
+    rows.push(concat_row(word, count_cells(pair, [word]), score_cells(pages, pair, [word], rules)))
+  }
+
+  // One more row is needed if the listed words don't add up to the whole scores.
+  if score_cells(pages, pair, listed, rules) != score_cells(pages, pair, words, rules) {
+    rest = words.filter(word => not listed.has(word))
+    rows.push(concat_row("(other)", count_cells(pair, rest), score_cells(pages, pair, rest, rules)))
   }
 
   lengths = pair.map(page => "{page.title.size}+{page.body.size}")
@@ -207,6 +221,39 @@ fn swap_text(pages: [Page], words: [Text], rules: Rules, riser: Page, faller: Pa
   "\n{up} passed {down}. {blame}.\n" + table.lines().map(line => "  {line}\n").join("")
 }
 
+// With a limit, it keeps taking the first word that no remaining one outdoes.
+fn listed_words(
+  pages: [Page],
+  pair: [Page],
+  words: [Text],
+  rules: Rules,
+  limit: Int?,
+) -> List<Text> {
+  count = limit else return words
+  var left = words.map(word => (word, gain_of(pages, pair, [word], rules).abs()))
+  var listed = List<Text>()
+  while listed.size < count {
+    at = left.find_where(own => left.all(other => other.1 <= own.1)) else break
+    listed.push(left.remove(at).0)
+  }
+
+  listed
+}
+
+fn gain_of(pages: [Page], pair: [Page], words: [Text], rules: Rules) -> Int {
+  rises = pair.map(page => {
+    score_of(pages, page, words, rules) - score_of(pages, page, words, old_rules)
+  })
+
+  rises[0] - rises[1]
+}
+
+fn count_cells(pair: [Page], words: [Text]) -> List<Text> {
+  pair.map(page => {
+    "{page.title.count(word => words.has(word))}+{page.body.count(word => words.has(word))}"
+  })
+}
+
 fn concat_row(label: Str, counts: [Text], scores: [Text]) -> List<Text> {
   ["{label}"] + counts + scores
 }
@@ -215,7 +262,7 @@ fn concat_row(label: Str, counts: [Text], scores: [Text]) -> List<Text> {
 fn score_cells(pages: [Page], pair: [Page], words: [Text], rules: Rules) -> List<Text> {
   before = pair.map(page => score_of(pages, page, words, old_rules))
   after = pair.map(page => score_of(pages, page, words, rules))
-  gain = (after[0] - before[0]) - (after[1] - before[1])
+  gain = gain_of(pages, pair, words, rules)
   sign = if gain > 0 { "+" } else if gain < 0 { "-" } else { "" }
   (before + after).map(score => shown(score)) + ["{sign}{shown(gain.abs())}"]
 }
@@ -273,7 +320,13 @@ fn options_of(rules: Rules) -> Text {
 }
 
 // Returns the exit code and the report. `weights` has no repeats.
-pub fn tune_report(articles: [Article], queries: [Query], weights: [F64], top: Int) -> (u8, Text) {
+pub fn tune_report(
+  articles: [Article],
+  queries: [Query],
+  weights: [F64],
+  top: Int,
+  word_limit: Int?,
+) -> (u8, Text) {
   pages = pages_of(articles)
   judged = queries.filter(saved => pages.any(page => saved.good.has(page.number)))
   if judged.is_empty() or queries.any(saved => saved.is_must and not judged.has(saved)) {
@@ -307,18 +360,18 @@ pub fn tune_report(articles: [Article], queries: [Query], weights: [F64], top: I
     .sorted_by(at => (not judged[at].is_must, chosen.marks[at].earned - old_marks[at].earned, at))
   for at in order {
     if chosen.marks[at].place <= old_marks[at].place { continue }
-    report.add(fall_text(pages, judged[at], chosen.rules))
+    report.add(fall_text(pages, judged[at], chosen.rules, word_limit))
   }
 
   (if winner is none { 4 } else { 0 }, report)
 }
 
-fn fall_text(pages: [Page], saved: Query, rules: Rules) -> Text {
+fn fall_text(pages: [Page], saved: Query, rules: Rules, word_limit: Int?) -> Text {
   words = query_words(saved.query)
   from = best_rank(pages, saved, old_rules)
   before = ranking(pages, words, old_rules)
   riser = ranking(pages, words, rules).first_where(page => rank_in(before, page.number) > from)
     else panic("something passed it")
   "\n== {saved.query}\nFell from {from} to {best_rank(pages, saved, rules)}.\n"
-    + swap_text(pages, words, rules, riser, before[from - 1])
+    + swap_text(pages, words, rules, riser, before[from - 1], word_limit)
 }

@@ -25,6 +25,10 @@ def save(name, records):
         file.writelines(json.dumps(record) + "\n" for record in records)
 
 
+def millionths(score):
+    return int(score.replace(".", ""))
+
+
 def run(*arguments):
     command = [os.environ["PROGRAM"], *arguments]
     return subprocess.run(command, check=True, stdout=subprocess.PIPE, text=True).stdout
@@ -54,6 +58,20 @@ assert report.endswith(f"The top 10 changed for 0 of {query_count:,} queries.\n"
 report = run("compare", "articles", "queries")
 assert " passed " in report
 assert report == run("compare", "live", "queries")
+
+# --words changes only the rows of words. It leaves out no larger gain, and the rows still add up.
+cut_parts = run("compare", "articles", "queries", "--words", "3").split("\n\n")
+assert any("(other)" in part for part in cut_parts)
+for whole_part, cut_part in zip(report.split("\n\n"), cut_parts, strict=True):
+    if not whole_part.startswith("#"):
+        assert cut_part == whole_part
+        continue
+    whole, cut = ([line.split() for line in part.splitlines()] for part in [whole_part, cut_part])
+    assert cut[:2] == whole[:2] and cut[-2:] == whole[-2:]
+    largest = sorted(whole[2:-2], key=lambda row: -abs(millionths(row[-1])))[:3]
+    assert [row for row in cut[2:-2] if row[0] != "(other)"] == largest
+    for column in range(3, 8):
+        assert sum(millionths(row[column]) for row in cut[2:-2]) == millionths(cut[-2][column])
 
 # A word that nearly every article has gives many equal scores.
 rows = [line.split() for line in run("search", "articles", "w0", "--top", "9999999").splitlines()[1:]]
