@@ -78,25 +78,108 @@ pub type WordLimit = Int where it >= 1, "must be at least 1"
 pub fn Breakdown.of(riser: [Share], faller: [Share], word_limit: WordLimit?) -> Breakdown {
   require riser.size == faller.size
 
+  // Each row is a different word's, with that word's own shares.
+  claim result.listed.size == min(word_limit else riser.size, riser.size)
+  claim result.listed.all_distinct(row => row.term)
+  claim every row in result.listed {
+    row.term < riser.size
+      and row.effect.riser == riser[row.term]
+      and row.effect.faller == faller[row.term]
+  }
+
+  claim if word_limit is none {
+    result.other is none and every position, row in result.listed { row.term == position }
+  }
+
+  // With a limit, a word outranks those below it, and all that are left out.
+  claim if word_limit is not none {
+    every later in 0..result.listed.size {
+      every earlier in 0..later {
+        outranks(riser, faller, result.listed[earlier].term, result.listed[later].term)
+      }
+    }
+  }
+
+  claim every term in 0..riser.size {
+    result.listed.any(row => row.term == term)
+      or every row in result.listed { outranks(riser, faller, row.term, term) }
+  }
+
+  // Whatever is left out, no part of a score goes missing.
+  claim result.listed.sum(row => row.effect.riser.before) + (result.other?.riser.before else 0)
+    == riser.sum(share => share.before)
+  claim result.listed.sum(row => row.effect.riser.after) + (result.other?.riser.after else 0)
+    == riser.sum(share => share.after)
+  claim result.listed.sum(row => row.effect.faller.before) + (result.other?.faller.before else 0)
+    == faller.sum(share => share.before)
+  claim result.listed.sum(row => row.effect.faller.after) + (result.other?.faller.after else 0)
+    == faller.sum(share => share.after)
+
+  // There's no `other` where the listed words add up by themselves.
+  claim if result.other is some(rest) {
+    [rest.riser, rest.faller].any(share => share.before != 0 or share.after != 0)
+  }
+
   var listed = List.filled_by(riser.size, term => WordRow {
     term,
     effect: Effect { riser: riser[term], faller: faller[term] },
   })
 
   limit = word_limit else return Breakdown { listed, other: none }
-  listed.sort_with((first, second) => first.is_before(second))
+  prove listed.sum(row => row.effect.riser.before) == riser.sum(share => share.before)
+  prove listed.sum(row => row.effect.riser.after) == riser.sum(share => share.after)
+  prove listed.sum(row => row.effect.faller.before) == faller.sum(share => share.before)
+  prove listed.sum(row => row.effect.faller.after) == faller.sum(share => share.after)
+  listed.sort_by(row => (-row.effect.gain().abs(), row.term))
+  spec sorted = listed
+  prove every row in sorted {
+    row.term < riser.size
+      and row.effect.riser == riser[row.term]
+      and row.effect.faller == faller[row.term]
+  }
+
+  prove every term in 0..riser.size { sorted.any(row => row.term == term) }
+  prove sorted.all_distinct(row => row.term)
+  prove every later in 0..sorted.size {
+    every earlier in 0..later {
+      outranks(riser, faller, sorted[earlier].term, sorted[later].term)
+    }
+  }
+
   left_out = listed.split_off(min(limit, listed.size))
+  prove sorted == listed + left_out
   other = Effect {
     riser: total(left_out.map(row => row.effect.riser)),
     faller: total(left_out.map(row => row.effect.faller)),
   }
 
+  prove other.riser.before == left_out.sum(row => row.effect.riser.before)
+  prove other.riser.after == left_out.sum(row => row.effect.riser.after)
+  prove other.faller.before == left_out.sum(row => row.effect.faller.before)
+  prove other.faller.after == left_out.sum(row => row.effect.faller.after)
+  prove listed.sum(row => row.effect.riser.before) + other.riser.before
+    == riser.sum(share => share.before)
+  prove listed.sum(row => row.effect.riser.after) + other.riser.after
+    == riser.sum(share => share.after)
+  prove listed.sum(row => row.effect.faller.before) + other.faller.before
+    == faller.sum(share => share.before)
+  prove listed.sum(row => row.effect.faller.after) + other.faller.after
+    == faller.sum(share => share.after)
   Breakdown { listed, other: if other.has_score() { other } else { none } }
 }
 
-fn WordRow.is_before(self, other: WordRow) -> Bool {
-  (size, other_size) = (@effect.gain().abs(), other.effect.gain().abs())
-  size > other_size or (size == other_size and @term < other.term)
+// The term has a larger gain than the other, up or down, or as large a one and comes first.
+spec fn outranks(riser: [Share], faller: [Share], term: Int, other: Int) -> Bool {
+  require riser.size == faller.size, 0 <= term < riser.size, 0 <= other < riser.size
+
+  excess = gain_size(riser[term], faller[term]) - gain_size(riser[other], faller[other])
+  excess > 0 or (excess == 0 and term < other)
+}
+
+spec fn gain_size(riser: Share, faller: Share) -> Int {
+  riser_rise = riser.after.units - riser.before.units
+  faller_rise = faller.after.units - faller.before.units
+  max(riser_rise - faller_rise, faller_rise - riser_rise)
 }
 
 fn total(parts: [Share]) -> Share {

@@ -117,7 +117,7 @@ fn compare(articles: cli.File, queries: cli.File, options: Options, own: Compare
   // The table and the swaps are for the results that were asked for.
   claim before Comparison.of(_, _, settings) { settings == options.settings() }
   claim before report.moves(_, _, top) { top == options.top }
-  claim before report.each_swap(_, top, _, _) { top == options.top }
+  claim before report.each_swap(_, top, limit, _) { top == options.top and limit == own.words }
 
   saved_queries = input.read_queries(queries)
   index = Index.new(input.read_catalog(articles))
@@ -153,6 +153,8 @@ fn tune(articles: cli.File, queries: cli.File, options: Options, own: TuneOption
       and tried == options.candidates(own.weights)
       and top == options.top
   }
+
+  claim before report.one_swap(_, _, limit) { limit == own.words }
 
   saved_queries = input.read_queries(queries)
   catalog = input.read_catalog(articles)

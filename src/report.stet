@@ -120,6 +120,8 @@ pub fn each_swap<E>(compared: Comparison, top: Int, word_limit: WordLimit?, add:
     identical(found, compared.found) and identical(settings, compared.settings)
   }
 
+  claim before Breakdown.of(_, _, limit) { limit == word_limit }
+
   matches = compared.found.matches
   var positions = Map<Int, Size>()
   for position, article in matches {
@@ -154,6 +156,8 @@ pub fn each_swap<E>(compared: Comparison, top: Int, word_limit: WordLimit?, add:
 
 // Explains one of the comparison's swaps, just as `each_swap` would.
 pub fn one_swap(compared: Comparison, swap: Swap, word_limit: WordLimit?) -> Text {
+  claim before Breakdown.of(_, _, limit) { limit == word_limit }
+
   matches = compared.found.matches
   riser = matches.first_where(article => article.number == swap.riser.number)
     else panic("a ranked article matched")
@@ -211,6 +215,11 @@ fn word_table(
   faller: Match,
   word_limit: WordLimit?,
 ) -> Text {
+  claim before Breakdown.of(first, second, _) {
+    first == explanation.shares(compared.found, riser, compared.settings)
+      and second == explanation.shares(compared.found, faller, compared.settings)
+  }
+
   up = "#{riser.number}"
   down = "#{faller.number}"
   var rows: List<List<Text>> = [
