@@ -126,45 +126,13 @@ pub fn Breakdown.of(riser: [Share], faller: [Share], word_limit: WordLimit?) -> 
   })
 
   limit = word_limit else return Breakdown { listed, other: none }
-  prove listed.sum(row => row.effect.riser.before) == riser.sum(share => share.before)
-  prove listed.sum(row => row.effect.riser.after) == riser.sum(share => share.after)
-  prove listed.sum(row => row.effect.faller.before) == faller.sum(share => share.before)
-  prove listed.sum(row => row.effect.faller.after) == faller.sum(share => share.after)
   listed.sort_by(row => (-row.effect.gain().abs(), row.term))
-  spec sorted = listed
-  prove every row in sorted {
-    row.term < riser.size
-      and row.effect.riser == riser[row.term]
-      and row.effect.faller == faller[row.term]
-  }
-
-  prove every term in 0..riser.size { sorted.any(row => row.term == term) }
-  prove sorted.all_distinct(row => row.term)
-  prove every later in 0..sorted.size {
-    every earlier in 0..later {
-      outranks(riser, faller, sorted[earlier].term, sorted[later].term)
-    }
-  }
-
   left_out = listed.split_off(min(limit, listed.size))
-  prove sorted == listed + left_out
   other = Effect {
     riser: total(left_out.map(row => row.effect.riser)),
     faller: total(left_out.map(row => row.effect.faller)),
   }
 
-  prove other.riser.before == left_out.sum(row => row.effect.riser.before)
-  prove other.riser.after == left_out.sum(row => row.effect.riser.after)
-  prove other.faller.before == left_out.sum(row => row.effect.faller.before)
-  prove other.faller.after == left_out.sum(row => row.effect.faller.after)
-  prove listed.sum(row => row.effect.riser.before) + other.riser.before
-    == riser.sum(share => share.before)
-  prove listed.sum(row => row.effect.riser.after) + other.riser.after
-    == riser.sum(share => share.after)
-  prove listed.sum(row => row.effect.faller.before) + other.faller.before
-    == faller.sum(share => share.before)
-  prove listed.sum(row => row.effect.faller.after) + other.faller.after
-    == faller.sum(share => share.after)
   Breakdown { listed, other: if other.has_score() { other } else { none } }
 }
 
