@@ -54,6 +54,32 @@ A swap is reported when an article in the new top 10 has passed one in the old t
 
 Here the old search gave "password" in a short title more than both words in a body.
 
+### Just the words that mattered
+
+A whole question gives every swap a long table. With `--words N`, `compare` and `tune` list just
+each swap's N words with the largest gain, largest first. The sign doesn't count, so -0.8 comes
+before +0.3. Gains of the same size are in the query's order.
+
+    $ echo '{"query": "How do I reset my password?"}' > tmp/question.jsonl
+    $ tmp/main compare demo/articles.jsonl tmp/question.jsonl --words 1
+    == How do I reset my password?
+    old  new  old score  new score  article  title
+      2    1   4.999391   4.137597     #103  Locked out of your account
+      1    2   6.310402   2.423626     #102  Password rules
+      3    3   3.291250   2.126724     #104  Reset a meeting room screen
+
+    #103 passed #102. Enough alone: combined fields.
+      word      in #103  in #102  old #103  old #102  new #103  new #102       gain
+      password      0+2      1+1  1.959844  6.310402  1.916220  2.423626  +3.843152
+      (other)       0+3      0+0  3.039547  0.000000  2.221377  0.000000  -0.818170
+      (all)        5+26     2+20  4.999391  6.310402  4.137597  2.423626  +3.024982
+      (coded)      5+26     2+20
+
+    The top 10 changed for 1 of 1 query.
+
+`(other)` is the total of the words that are left out, so that the scores still add up to `(all)`.
+It's only there if they scored something. Being a total, its gain can be larger than a listed word's.
+
 ## Choosing the settings
 
 `tune` tries every mix of `--lengths`, `--fields` and the title weights 2, 1, 4, 0.5 and 8 on the
@@ -100,6 +126,7 @@ else with the first candidate. Without `--brief`, each has one swap, explained a
 | `--title-weight X` | 2 | What the title counts for, from 0.001 to 1000, where the body is 1 |
 | `--compat` | | The old settings: coded, separate and 2. It can't be used with those three options, or with `tune` |
 | `--weights X,Y` | 2,1,4,0.5,8 | For `tune`: the title weights to try. It can't be used with `--title-weight` |
+| `--words N` | all | For `compare` and `tune`: list just the N words with the largest gain in each swap. N is at least 1 |
 | `--brief` | | For `compare` and `tune`: leave out the swaps |
 
 It exits with 2 for a wrong option or input, and with 3 if output was lost. 1 means that the
@@ -137,6 +164,11 @@ The proofs are about calls that return, and don't rule out a panic.
   causes, and how it words them, is only tested.
 - **Explanations.** The words' shares of an article's old and new scores add up exactly to the
   scores that it was ranked by, and no part of a score is put down to another word.
+- **The words in a table.** With `--words N`, N different words are chosen for a swap, or all if
+  there are fewer, in the order described above. None that's left out has a larger gain, up or
+  down. Without it, all are chosen, in the query's order. Either way, their scores and `(other)`'s
+  add up to the whole scores, and there's no `(other)` if they do so alone. Printing the rows,
+  `(other)`'s counts, and that the Go code gives the words in the query's order, are only tested.
 - **Good answers.** Given a comparison, a good answer is said to have moved up, moved down or stayed
   exactly when it did, and otherwise gets the right reason. The totals are only tested.
 - **Options.** The scoring options give the settings in the table above, and `search` and
@@ -164,8 +196,10 @@ that the program exits with 1 if it fails.
 - Which candidates `tune`'s options give, the order of rows that tie, and that a row's printed
   options read back as its settings.
 - Which worse queries `tune` lists, their order, and that each one's swap is one that `compare` prints.
+- `--words` changes nothing in a report but the rows of words and the widths of their columns.
 - All that the commands print is what a plain model prints (src/model.tests), for generated
-  articles, queries and values of `--top`, and seven mixes of the scoring options (twelve for `tune`).
+  articles, queries and values of `--top` and `--words`, and seven mixes of the scoring options
+  (twelve for `tune`).
 - Reading the files and the command line, the other exit codes, and all the Go code.
 
 With 100,000 articles (130 MB), a search took about 9 seconds, nearly all of it to count the words.
