@@ -143,56 +143,61 @@ query is judged or a `must` query would be skipped, and with 4 if its report say
 
 ## What's proved, and what isn't
 
-Nothing is proved about the Go code, so a rule that says "the Go code" takes its answer as given.
-The proofs are about calls that return, and don't rule out a panic.
+The proofs cover how one query is ranked, compared and explained, and how `tune` judges and chooses.
+For every rule below, these parts are only tested:
+- **Input:** reading the files and the command line, and running each query that was asked for.
+- **The Go code,** which splits and counts the words. The proofs take its answers as given.
+- **The scoring formula:** BM25, rarities, averages, the one-byte code, and what each setting does
+  to a score.
+- **Printing:** that a report shows all that was worked out, correctly and in order.
+
+The proofs don't rule out a crash.
 
 **Proved**
-- **Order.** A search's results are in order of falling score, and equal scores are in order of
-  article number. So are a comparison's rows, and its old ranks follow the old scores in that way.
+- **Order.** Higher scores come first, and equal scores are in order of article number. That holds
+  for a search, and for both the old and the new ranks in a comparison.
 - **Nothing is missed.** A search or a comparison has each article that the Go code lists for a word
   of the query, once, and no other. Cutting that list to `--top` is only tested.
 - **Archived articles don't appear.** No article that was read as archived is in a search's results
   or a comparison's, whatever the Go code returns.
-- **Nor do they count.** Reading one leaves the list of live articles as it was, and the Go code is
-  given exactly that list. A rarity is worked out from the Go code's counts of the word and the
-  number of live articles. Every count and length that's scored or averaged is the Go code's too.
-  That no count is left out of a score, or used twice, is only tested.
+- **Nor are they counted.** The Go code is given all the live articles, and no others. A search
+  takes its word counts and lengths from that code, and its rarities from those counts and the
+  number of live articles. That no count is left out of a score, or used twice, is only tested.
 - **Old results.** A comparison's old ranks and scores are the ones that the Go code returned.
-- **Swaps.** Every swap as defined above is found, once, and nothing else is. `compare` builds one
-  word table for each, for the `--top` that was given. A change is listed as a cause exactly when it
-  would put the two articles in their new order by itself. That the report prints those tables and
-  causes, and how it words them, is only tested.
+- **Swaps.** When `compare` explains a query, each swap for the given `--top` gets one table, and
+  nothing else does. A change counts as `Enough alone` exactly when it would put the two articles in
+  their new order by itself. That it explains every query, unless given `--brief`, is only tested.
 - **Explanations.** The words' shares of an article's old and new scores add up exactly to the
-  scores that it was ranked by, and no part of a score is put down to another word.
-- **The words in a table.** With `--words N`, N different words are chosen for a swap, or all if
-  there are fewer, in the order described above. None that's left out has a larger gain, up or
-  down. Without it, all are chosen, in the query's order. Either way, their scores and `(other)`'s
-  add up to the whole scores, and there's no `(other)` if they do so alone. Printing the rows,
-  `(other)`'s counts, and that the Go code gives the words in the query's order, are only tested.
-- **Good answers.** Given a comparison, a good answer is said to have moved up, moved down or stayed
-  exactly when it did, and otherwise gets the right reason. The totals are only tested.
+  scores that it was ranked by, and no part of a score is put down to another word. The counts
+  beside them, such as `0+3`, are only tested.
+- **The words in a table.** `--words N` picks N words, or all if there are fewer, with the largest
+  gain first. No word that's left out has a larger gain, up or down. The picked words and `(other)`
+  add up to the whole scores, and there's no `(other)` unless it's needed for that. Without
+  `--words`, none is left out. Making the list to pick from, with each of the query's words once and
+  in the query's order, is only tested.
+- **Good answers.** In a comparison, a good answer counts as moved up, moved down or stayed exactly
+  when it did. One that isn't found gets the right reason. The totals are only tested.
 - **Options.** The scoring options give the settings in the table above, and `search` and
-  `compare` rank by those.
-- **Tuning.** Given the saved queries, those with a live good answer are judged, and no others. Each
-  candidate has one row. A row's place for a query is where its first good answer is in the ranking
-  that `search` makes with the row's settings. Its quality and counts follow from those places as
-  described above, and rows go by falling quality and then fewer worse.
-- **The best.** It has a higher quality than the old search, and makes no `must` query worse. No
-  earlier row does both, and if any row does, there is a best. Printing it and the rows is only tested.
+  `compare` rank by those. That `compare`'s new ranks are the same as `search`'s is only tested.
+- **Tuning.** The saved queries with a live good answer are judged, and no others. Each candidate
+  has one row. A row is judged by where `search`, with the row's settings, ranks each query's
+  highest good answer. Its quality and counts follow from those places as described above. Rows go
+  by falling quality, and then by fewer worse queries.
+- **The best.** It's the first row that has a higher quality than the old search and makes no `must`
+  query worse. There's a best whenever such a row exists. A `must` query that was already a miss
+  can fall further without counting as worse.
 
 **Checked on every run:** `compare` checks that the compatibility settings give the Go module's
 exact order and scores for each saved query, and so does a `search` with those settings. `tune`
 checks each judged query. It's proved that none returns a ranking without passing that check, and
 that the program exits with 1 if it fails.
 
-**Only tested**
+**Also only tested**
 - The compatibility settings agree with the Go module on generated articles, on 20,000 at once, and
   at sizes where the last bit of a logarithm matters.
 - With a large `--top`, explaining swaps takes little memory, and time only for those it prints.
-- The arithmetic of a score: BM25, a rarity, an average and the one-byte code.
-- Deleting the archived articles changes no score. The proofs above don't show that the Go code
-  gives the same counts each time that it gets the same articles.
-- Deleting them changes nothing in `tune`'s report either.
+- Deleting the archived articles changes no score, and nothing in `tune`'s report. The proofs don't
+  show that the Go code gives the same counts each time that it gets the same articles.
 - Which candidates `tune`'s options give, the order of rows that tie, and that a row's printed
   options read back as its settings.
 - Which worse queries `tune` lists, their order, and that each one's swap is one that `compare` prints.
@@ -200,7 +205,7 @@ that the program exits with 1 if it fails.
 - All that the commands print is what a plain model prints (src/model.tests), for generated
   articles, queries and values of `--top` and `--words`, and seven mixes of the scoring options
   (twelve for `tune`).
-- Reading the files and the command line, the other exit codes, and all the Go code.
+- The exit codes other than 1.
 
 With 100,000 articles (130 MB), a search took about 9 seconds, nearly all of it to count the words.
 Comparing 1,000 queries took about 45 seconds and 1 GB of memory. On a similar input, `tune` tried
