@@ -57,3 +57,45 @@ In a scratch copy, six slips were made at once, and `stet prove` still passed:
 
 The committed program has none of them. README.md read as if the proofs ruled some of them out, so
 the next commit corrects it.
+
+## 2027-01-09, at 629cb03
+
+**No bug was found.** This review looked where the one above didn't. It has two more cases for the
+owner to decide. The five above are still open.
+
+### What was tried
+- Spacing: all 16 given cases match byte for byte. So did the columns of 7,660 swap tables, laid out
+  separately, whose words had wide characters and combining marks.
+- 25 knowledge bases of real prose, with some articles there twice. Without `--words`, `compare` and
+  `tune` print just what the build from before that ticket (290e13d) prints. Shuffling the articles
+  and deleting the archived ones changed nothing. For weights of many digits, 54 of `tune`'s rows
+  were given to `search`, and their quality and counts followed from its places.
+- Both sides of every edge of the one-byte code, up to 122,881 words, against the formula.
+- The command line: words that look like options or commands, an empty query, bytes that aren't
+  UTF-8, and options that are repeated, or that clash from either side of the command's name.
+- Files: empty, reached through links, there twice over, an article inside another's body, very deep
+  ignored fields, and the program piped into itself. An articles file that was replaced by a rename
+  during a run gave the first file's report. One that was emptied while being read gave exit 2.
+- Running it: through a link, from another folder, with no environment, 40 at once, suspended for
+  35 s, interrupted, and with a slow or non-blocking reader. No process was left behind.
+- Size: 50,000 queries of rare words on 100,000 articles (`compare --brief`, 10 s), and 400
+  candidates for 200 questions on 20,000 articles (`tune` 82 s, where one `compare` took 6 to 8 s).
+
+### For the owner to decide
+1. **An apostrophe in a plain English question can put the wrong article first.** With the demo's
+   articles as they are, a search for "VPN won't connect" gives "Working abroad" (3.813656) above
+   "Set up the VPN" (2.413555). The "t" of "won't" counts as a rare word, and matches the "t" of
+   "aren't". The old search splits it in the same way, but has the VPN article first, so this query
+   gets worse with the default settings. It follows NOTES.md, and you chose to keep the word
+   splitting. But employees save whole questions, and README.md's limits don't warn of it. It'll
+   matter less if many of your articles have such contractions.
+2. **Rounding alone can make `tune` name a best.** Take articles 1 to 9, with empty titles, and
+   bodies of 64, 66, 65, 64, 64, 65, 64, 64 and 64 words. The first three start with "a", the rest
+   with "b", and every other word is "x". With `{"query":"a","good":[3]}` and
+   `{"query":"b","good":[6]}`, the places go from 3 and 3 to 2 and 6. Both means are exactly 1/3, but
+   they're rounded to 0.333333 and 0.333334, so it names a best and exits with 0, not 4. That's the
+   rounding that you asked for. It matters only if something acts on `Best:` without looking at the
+   size of the lead.
+
+Too small to count: `tune --help` lists `--compat`, which `tune` refuses. A renamed copy of the
+program needs main.foreign renamed to match, and its error message says which folder it wants.
