@@ -421,6 +421,8 @@ test "tune tries twenty candidates, and names the best" with scenarios {
   with_tool(() => {
     expect on_demo("tune", queries) == printed("""
       Queries: 4 judged, 1 skipped.
+      Line 1: good answer #105 isn't a live article.
+      Line 5: good answer #112 isn't a live article.
        quality  found  better  worse  broken  options
       0.750000      4       0      0       0  --compat
       1.000000      4       2      0       0  --lengths exact --fields combined --title-weight 2
@@ -493,6 +495,8 @@ test "tune explains the first candidate if none won, with ranks beyond --top" wi
     expect on_demo("tune --lengths exact --fields combined --title-weight 1 --top 3", queries)
       == none_won("""
         Queries: 4 judged, 1 skipped.
+        Line 5: good answer #112 isn't a live article.
+        Line 5: good answer #999 isn't a live article.
          quality  found  better  worse  broken  options
         0.500000      2       0      0       0  --compat
         0.200000      1       0      2       0  --lengths exact --fields combined --title-weight 1
@@ -611,6 +615,72 @@ test "tune refuses to skip a must query, or every query" with scenarios {
     expect on_demo("tune", `{"query": "vpn", "good": [101], "times": 0}`)
       == refused(`queries.jsonl:1: "times": must be 1 to 1000000`)
     expect on_demo("tune", `{"query": "vpn", "good": [101], "line": 7}`).exit_code == 2
+  })
+}
+
+test "tune names a mistyped good answer, even with --brief" with scenarios {
+  queries = """
+    \{"query": "password", "good": [103]}
+    \{"query": "expenses", "good": [1090], "times": 5}
+    """
+  with_tool(() => {
+    expect on_demo("tune --brief", queries) == printed("""
+      Queries: 1 judged, 1 skipped.
+      Line 2: good answer #1090 isn't a live article.
+       quality  found  better  worse  broken  options
+      0.500000      1       0      0       0  --compat
+      1.000000      1       1      0       0  --lengths exact --fields combined --title-weight 0.5
+      1.000000      1       1      0       0  --lengths coded --fields combined --title-weight 0.5
+      0.500000      1       0      0       0  --lengths exact --fields combined --title-weight 2
+      0.500000      1       0      0       0  --lengths exact --fields combined --title-weight 1
+      0.500000      1       0      0       0  --lengths exact --fields combined --title-weight 4
+      0.500000      1       0      0       0  --lengths exact --fields combined --title-weight 8
+      0.500000      1       0      0       0  --lengths exact --fields separate --title-weight 2
+      0.500000      1       0      0       0  --lengths exact --fields separate --title-weight 1
+      0.500000      1       0      0       0  --lengths exact --fields separate --title-weight 4
+      0.500000      1       0      0       0  --lengths exact --fields separate --title-weight 0.5
+      0.500000      1       0      0       0  --lengths exact --fields separate --title-weight 8
+      0.500000      1       0      0       0  --lengths coded --fields combined --title-weight 2
+      0.500000      1       0      0       0  --lengths coded --fields combined --title-weight 1
+      0.500000      1       0      0       0  --lengths coded --fields combined --title-weight 4
+      0.500000      1       0      0       0  --lengths coded --fields combined --title-weight 8
+      0.500000      1       0      0       0  --lengths coded --fields separate --title-weight 2
+      0.500000      1       0      0       0  --lengths coded --fields separate --title-weight 1
+      0.500000      1       0      0       0  --lengths coded --fields separate --title-weight 4
+      0.500000      1       0      0       0  --lengths coded --fields separate --title-weight 0.5
+      0.500000      1       0      0       0  --lengths coded --fields separate --title-weight 8
+      Best: --lengths exact --fields combined --title-weight 0.5
+      """)
+  })
+}
+
+test "tune names archived and unknown answers alike, once for each query" with scenarios {
+  queries = """
+    \{"query": "leave"}
+
+    \{"query": "reset password", "good": [999, 103, 105, 999]}
+    \{"query": "fax", "good": [112]}
+    \{"query": "vpn", "good": [101]}
+    \{"query": "password ticket", "good": [105, 102]}
+    """
+  expected = printed("""
+    Queries: 3 judged, 2 skipped.
+    Line 3: good answer #999 isn't a live article.
+    Line 3: good answer #105 isn't a live article.
+    Line 4: good answer #112 isn't a live article.
+    Line 6: good answer #105 isn't a live article.
+     quality  found  better  worse  broken  options
+    0.833333      3       0      0       0  --compat
+    1.000000      3       1      0       0  --lengths exact --fields combined --title-weight 2
+    Best: --lengths exact --fields combined --title-weight 2
+    """)
+  options = "--lengths exact --fields combined --title-weight 2"
+  with_tool(() => {
+    expect on_demo("tune {options}", queries) == expected
+
+    lines = demo_articles.utf8_lossy().lines().map(line => "{line}")
+    write_file("live", lines.filter(line => line.contains(`"archived": false`)).join("\n"))
+    expect run_command("tune live queries.jsonl {options}") == expected
   })
 }
 
