@@ -754,7 +754,13 @@ test "tune exits with 1, and not 4, if the old module ranks a judged query diffe
 }
 
 // A generated query. Its good answers are positions among the articles, so most of them exist.
-data Judgment { words: List<Word>, good: List<u8>, times: input.Times, is_must: Bool }
+data Judgment {
+  words: List<Word>,
+  good: List<u8>,
+  times: input.Times,
+  is_must: Bool,
+  follows_blank: Bool,
+}
 
 type Judgments = List<Judgment> where it.size <= 6
 
@@ -766,7 +772,8 @@ fn tune_as_model(
   word_limit: Int? = none,
 ) -> CommandResult {
   write_file("listed", listed.map(one => json.encode(one)).join("\n"))
-  write_file("queries", queries.map(saved => json.encode(saved)).join("\n"))
+  lines = queries.map(saved => (if saved.follows_blank { "\n" } else { "" }) + json.encode(saved))
+  write_file("queries", lines.join("\n"))
   words: Text = if word_limit is some(count) { " --words {count}" } else { "" }
   outcome = run_command("tune listed queries --weights 3,0.25,3,1.5 --top {top}{words}")
   expect (outcome.exit_code, outcome.stdout)
@@ -786,6 +793,7 @@ test "tune prints what the model does, with or without the archived articles" (
     good: judgment.good.map(at => Int(listed.get(Int(at) % (listed.size + 1))?.number else 999)),
     times: judgment.times,
     is_must: judgment.is_must,
+    follows_blank: judgment.follows_blank,
   })
 
   with_tool(() => {
@@ -813,6 +821,7 @@ test "it does when answers rise and fall, and its swaps are ones that compare pr
     good: [listed[1 + rng.below(5)].number, rng.below(20)],
     times: 1 + rng.below(3),
     is_must: position % 6 == 5,
+    follows_blank: position % 5 == 0,
   })
 
   live = listed.filter(kept => not kept.is_archived)
@@ -823,7 +832,7 @@ test "it does when answers rise and fall, and its swaps are ones that compare pr
       expect outcome == tune_as_model(live, queries, top)
       expect tune_as_model(listed, queries, top, 1) == tune_as_model(live, queries, top, 1)
 
-      lines = outcome.stdout.lines()
+      lines = outcome.stdout.lines().filter(line => not line.starts_with("Line "))
       first_options = lines[3][lines[1].size - "options".size..]
       options = if outcome.exit_code == 0 { lines[15].trim_prefix("Best: ") } else { first_options }
       compared = run_command("compare listed queries --top {top} {options}").stdout

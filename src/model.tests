@@ -8,9 +8,18 @@ pub data Rules { is_coded: Bool, is_separate: Bool, title_weight: F64 }
 
 pub const old_rules = Rules { is_coded: true, is_separate: true, title_weight: 2.0 }
 
-pub data Query { query: Text, good: List<Int>, times: Int = 1, is_must: Bool = false }
+pub data Query {
+  query: Text,
+  good: List<Int>,
+  times: Int = 1,
+  is_must: Bool = false,
+  follows_blank: Bool = false,  // Whether there's a blank line above it in the file.
+}
 
-pub Query is Json { is_must as "must" }
+pub Query is Json {
+  is_must as "must"
+  skip follows_blank
+}
 
 // A live article, as lists of words.
 data Page { number: Int, heading: Text, title: List<Text>, body: List<Text> }
@@ -352,6 +361,7 @@ pub fn tune_report(
   winner = lines.find_where(line => line.broken == 0 and line.quality > old_line.quality)
   chosen = lines[winner else 0]
   var report = "Queries: {judged.size} judged, {queries.size - judged.size} skipped.\n"
+  report.add(warning_lines(pages, queries))
   report.add(unicode.format_table(rows, [:right, :right, :right, :right, :right]))
   report.add(if winner is none { "Best: --compat\n" } else { "Best: {options_of(chosen.rules)}\n" })
 
@@ -364,6 +374,19 @@ pub fn tune_report(
   }
 
   (if winner is none { 4 } else { 0 }, report)
+}
+
+fn warning_lines(pages: [Page], queries: [Query]) -> Text {
+  var text = "", line = 0
+  for saved in queries {
+    line += if saved.follows_blank { 2 } else { 1 }
+    for position, number in saved.good {
+      if saved.good[..position].has(number) or pages.any(page => page.number == number) { continue }
+      text.add("Line {line}: good answer #{number} isn't a live article.\n")
+    }
+  }
+
+  text
 }
 
 fn fall_text(pages: [Page], saved: Query, rules: Rules, word_limit: Int?) -> Text {

@@ -59,6 +59,16 @@ report, tune_time = run("tune", "articles", "queries")
 assert report[0] == "Queries: 1500 judged, 1000 skipped.", report[0]
 assert report == run("tune", "live", "queries")[0]
 
+# Each good answer that isn't live is named, and no other.
+live_numbers = {article["number"] for article in live}
+warnings = [
+    f"Line {line}: good answer #{number} isn't a live article."
+    for line, saved in enumerate(queries, 1)
+    for number in saved["good"]
+    if number not in live_numbers
+]
+assert warnings and warnings == [line for line in report if line.startswith("Line ")]
+
 # Twenty candidates take far less than twenty comparisons.
 save("queries", queries)
 _, compare_time = run("compare", "articles", "queries", "--brief")
@@ -68,7 +78,8 @@ assert tune_time < 6 * compare_time, (tune_time, compare_time)
 few = queries[:3]
 save("queries", few)
 old_places = None
-rows = run("tune", "articles", "queries", "--top", "200")[0][2:23]
+report, _ = run("tune", "articles", "queries", "--top", "200")
+rows = [line for line in report if not line.startswith("Line ")][2:23]
 for quality, found, better, worse, _, *options in map(str.split, rows):
     places = []
     for saved in few:
