@@ -116,6 +116,25 @@ The best is the first candidate that breaks nothing and has a higher quality tha
 If there's none, it prints `Best: --compat`. Then come the queries that get worse with the best, or
 else with the first candidate. Without `--brief`, each has one swap, explained as `compare` does.
 
+### Warnings
+
+Between `Queries:` and the table, `tune` warns of saved queries that count for less than you'd
+expect. The warnings change no judging and no exit code, and `--brief` keeps them.
+
+    $ echo '{"query": "password", "good": [103]}' > tmp/doubtful.jsonl
+    $ echo '{"query": "expenses", "good": [1090], "times": 5}' >> tmp/doubtful.jsonl
+    $ tmp/main tune demo/articles.jsonl tmp/doubtful.jsonl --lengths exact --fields combined --title-weight 0.5
+    Queries: 1 judged, 1 skipped.
+    Line 2: good answer #1090 isn't a live article.
+     quality  found  better  worse  broken  options
+    0.500000      1       0      0       0  --compat
+    1.000000      1       1      0       0  --lengths exact --fields combined --title-weight 0.5
+    Best: --lengths exact --fields combined --title-weight 0.5
+
+Each good answer that's archived or unknown is named, once for its query, whether that's judged or
+skipped. The warnings are in the file's order, and a query's good answers are as it lists them.
+Lines are numbered from 1, counting blank ones.
+
 ## Options
 
 | Option | Default | Meaning |

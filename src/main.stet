@@ -16,6 +16,7 @@ import ./judging
 import ./report
 import ./scoring { Fields, Lengths, Settings, TitleWeight }
 import ./tuning { Tuning }
+import ./warnings
 
 // Searches a knowledge base with BM25 over combined, weighted fields and true lengths.
 data Options {
@@ -161,7 +162,8 @@ fn tune(articles: cli.File, queries: cli.File, options: Options, own: TuneOption
   judged = input.judged_queries(queries.text(), saved_queries, catalog)
   index = Index.new(catalog)
   tuned = Tuning.of(index, judged, options.candidates(own.weights), options.top)
-  var text = report.choice(tuned, skipped_count: saved_queries.size - judged.size)
+  warned = warnings.of(saved_queries, index.catalog)
+  var text = report.choice(tuned, skipped_count: saved_queries.size - judged.size, warned)
 
   shown = tuned.best() else tuned.rows[0]
   for position in judging.worst_first(shown.outcomes, options.top) {

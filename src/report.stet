@@ -10,6 +10,7 @@ import ./old_search { Counts }
 import ./ranking { Hit, Match }
 import ./scoring { Settings }
 import ./tuning { Tuning }
+import ./warnings { Warning }
 
 pub fn results(catalog: Catalog, hits: [Hit]) -> Text {
   if hits.is_empty() { return "No article matches.\n" }
@@ -68,15 +69,24 @@ pub fn summary(query_count: Int, changed_count: Int, top: Int, verdicts: [Verdic
 }
 
 // Says how the old search and each candidate did, and which is best.
-pub fn choice(tuned: Tuning, skipped_count: Int) -> Text {
+pub fn choice(tuned: Tuning, skipped_count: Int, warned: [Warning]) -> Text {
   var rows: List<List<Text>> = [["quality", "found", "better", "worse", "broken", "options"]]
   rows.push(tally_row(tuned.old_row.tally, "--compat"))
   for row in tuned.rows { rows.push(tally_row(row.tally, options_text(row.settings))) }
 
   best: Text = if tuned.best() is some(row) { options_text(row.settings) } else { "--compat" }
   "Queries: {tuned.judged.size} judged, {skipped_count} skipped.\n"
+    + warned.map(warning => warning_line(warning)).join("")
     + unicode.format_table(rows, List.filled(5, unicode.Align.right))
     + "Best: {best}\n"
+}
+
+fn warning_line(warning: Warning) -> Text {
+  problem: Text = match warning.problem {
+    :not_live(number) => "good answer #{number} isn't a live article"
+  }
+
+  "Line {warning.line}: {problem}.\n"
 }
 
 pub fn fall(query: Str, outcome: Outcome) -> Text {
