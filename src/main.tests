@@ -684,6 +684,33 @@ test "tune names archived and unknown answers alike, once for each query" with s
   })
 }
 
+test "tune names each must query that's already a miss, after its good answers" with scenarios {
+  queries = """
+    \{"query": "reset password", "good": [103]}
+    \{"query": "reset a password", "good": [104], "must": true}
+    \{"query": "vpn", "good": [101], "must": true}
+    \{"query": "vpn", "good": [111]}
+    \{"query": "vpn", "good": [108, 112], "must": true}
+    \{"query": "fax", "good": [112]}
+    """
+  with_tool(() => {
+    expect on_demo("tune --top 1 --title-weight 2{each("", " --brief")}", queries) == printed("""
+      Queries: 5 judged, 1 skipped.
+      Line 2: this must query is already a miss, so it isn't protected.
+      Line 5: good answer #112 isn't a live article.
+      Line 5: this must query is already a miss, so it isn't protected.
+      Line 6: good answer #112 isn't a live article.
+       quality  found  better  worse  broken  options
+      0.200000      1       0      0       0  --compat
+      0.400000      2       1      0       0  --lengths exact --fields combined --title-weight 2
+      0.400000      2       1      0       0  --lengths coded --fields combined --title-weight 2
+      0.200000      1       0      0       0  --lengths exact --fields separate --title-weight 2
+      0.200000      1       0      0       0  --lengths coded --fields separate --title-weight 2
+      Best: --lengths exact --fields combined --title-weight 2
+      """)
+  })
+}
+
 test "tune's wrong options are refused by name" with scenarios {
   with_tool(() => {
     for (command, name) in [
