@@ -5,7 +5,7 @@ import server/scenarios { CommandResult, run_command, write_file }
 import ./catalog { Article }
 import ./model { Query, Rules }
 import ./old_search { OldHit, OldIndex }
-import ./samples { Draft, Word, article, articles_of, text_of }
+import ./samples { Draft, Word, archived, article, articles_of, text_of }
 
 const articles = """
   \{"number": 2, "title": "VPN", "body": "help", "archived": false, "author": "Ann"}
@@ -828,6 +828,29 @@ test "tune prints what the model does, with or without the archived articles" (
       == tune_as_model(listed.filter(kept => not kept.is_archived), queries, top)
     _ = tune_as_model(listed, queries, top, word_limit)
   })
+}
+
+type SmallTop = Int where 1 <= it <= 4
+
+// The test above seldom judges a `must` query. Here each one has a live answer, which may be within
+// --top, beyond it or unmatched, and which the new settings may move either way.
+test "tune warns as the model does" (judgments: Judgments, top: SmallTop) with scenarios {
+  listed = [
+    article(0, "vpn", "ask for help"),
+    article(1, "leave", "vpn vpn vpn vpn" + " x".repeat(13)),
+    article(2, "reset", "the vpn" + " x".repeat(100)),
+    article(3, "the leave", "reset reset"),
+    archived(4, "vpn reset", "the leave"),
+  ]
+  queries = judgments.map(judgment => Query {
+    query: text_of(judgment.words),
+    good: judgment.good.map(number => Int(number % 7)),
+    times: judgment.times,
+    is_must: judgment.is_must and judgment.good.any(number => number % 7 < 4),
+    follows_blank: judgment.follows_blank,
+  })
+
+  with_tool(() => { _ = tune_as_model(listed, queries, top) })
 }
 
 // Generated lists are mostly too short for many queries to get worse.

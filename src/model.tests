@@ -361,7 +361,7 @@ pub fn tune_report(
   winner = lines.find_where(line => line.broken == 0 and line.quality > old_line.quality)
   chosen = lines[winner else 0]
   var report = "Queries: {judged.size} judged, {queries.size - judged.size} skipped.\n"
-  report.add(warning_lines(pages, queries))
+  report.add(warning_lines(pages, queries, top))
   report.add(unicode.format_table(rows, [:right, :right, :right, :right, :right]))
   report.add(if winner is none { "Best: --compat\n" } else { "Best: {options_of(chosen.rules)}\n" })
 
@@ -376,13 +376,17 @@ pub fn tune_report(
   (if winner is none { 4 } else { 0 }, report)
 }
 
-fn warning_lines(pages: [Page], queries: [Query]) -> Text {
+fn warning_lines(pages: [Page], queries: [Query], top: Int) -> Text {
   var text = "", line = 0
   for saved in queries {
     line += if saved.follows_blank { 2 } else { 1 }
     for position, number in saved.good {
       if saved.good[..position].has(number) or pages.any(page => page.number == number) { continue }
       text.add("Line {line}: good answer #{number} isn't a live article.\n")
+    }
+
+    if saved.is_must and place_of(pages, saved, old_rules, top) > top {
+      text.add("Line {line}: this must query is already a miss, so it isn't protected.\n")
     }
   }
 
