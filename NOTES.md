@@ -24,7 +24,8 @@
 12. `--words` never changes a rank, a score, which swaps are reported, or which settings are named
     best.
 13. Without `--words`, a swap's table lists every word, in the query's order.
-14. `tune`'s report names every good answer that isn't a live article, and no other.
+14. `tune`'s report names every good answer that isn't a live article, and every `must` query that
+    the old search misses, and no others.
 
 ## Other rules that a user would notice
 - The old search is the module in oldsearch/, as it's written. It skips archived articles too.

@@ -121,18 +121,24 @@ else with the first candidate. Without `--brief`, each has one swap, explained a
 Between `Queries:` and the table, `tune` warns of saved queries that count for less than you'd
 expect. The warnings change no judging and no exit code, and `--brief` keeps them.
 
-    $ echo '{"query": "password", "good": [103]}' > tmp/doubtful.jsonl
+    $ echo '{"query": "reset password", "good": [103]}' > tmp/doubtful.jsonl
+    $ echo '{"query": "reset a password", "good": [104], "must": true}' >> tmp/doubtful.jsonl
     $ echo '{"query": "expenses", "good": [1090], "times": 5}' >> tmp/doubtful.jsonl
-    $ tmp/main tune demo/articles.jsonl tmp/doubtful.jsonl --lengths exact --fields combined --title-weight 0.5
-    Queries: 1 judged, 1 skipped.
-    Line 2: good answer #1090 isn't a live article.
+    $ tmp/main tune demo/articles.jsonl tmp/doubtful.jsonl --top 1 --lengths exact --fields combined --title-weight 2
+    Queries: 2 judged, 1 skipped.
+    Line 2: this must query is already a miss, so it isn't protected.
+    Line 3: good answer #1090 isn't a live article.
      quality  found  better  worse  broken  options
-    0.500000      1       0      0       0  --compat
-    1.000000      1       1      0       0  --lengths exact --fields combined --title-weight 0.5
-    Best: --lengths exact --fields combined --title-weight 0.5
+    0.000000      0       0      0       0  --compat
+    0.500000      1       1      0       0  --lengths exact --fields combined --title-weight 2
+    Best: --lengths exact --fields combined --title-weight 2
 
-Each good answer that's archived or unknown is named, once for its query, whether that's judged or
-skipped. The warnings are in the file's order, and a query's good answers are as it lists them.
+- Each good answer that's archived or unknown is named, once for its query, whether that's judged
+  or skipped.
+- Each `must` query that the old search misses is named, since it can fall further without counting
+  as broken. Here the best drops #104 from 2 to 3.
+
+The warnings are in the file's order. Within a query, its good answers come first, as it lists them.
 Lines are numbered from 1, counting blank ones.
 
 ## Options

@@ -10,7 +10,7 @@ pub type Points = Decimal(6)
 pub data Outcome { times: Times, is_must: Bool, before: Rank?, after: Rank? }
 
 // Returns none for a miss.
-fn place(rank: Rank?, top: Int) -> Rank? {
+pub fn place(rank: Rank?, top: Int) -> Rank? {
   if rank is some(found) and found <= top { found } else { none }
 }
 

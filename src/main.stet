@@ -162,7 +162,7 @@ fn tune(articles: cli.File, queries: cli.File, options: Options, own: TuneOption
   judged = input.judged_queries(queries.text(), saved_queries, catalog)
   index = Index.new(catalog)
   tuned = Tuning.of(index, judged, options.candidates(own.weights), options.top)
-  warned = warnings.of(saved_queries, index.catalog)
+  warned = warnings.of(saved_queries, index.catalog, tuned)
   var text = report.choice(tuned, skipped_count: saved_queries.size - judged.size, warned)
 
   shown = tuned.best() else tuned.rows[0]

@@ -84,6 +84,7 @@ pub fn choice(tuned: Tuning, skipped_count: Int, warned: [Warning]) -> Text {
 fn warning_line(warning: Warning) -> Text {
   problem: Text = match warning.problem {
     :not_live(number) => "good answer #{number} isn't a live article"
+    :unprotected => "this must query is already a miss, so it isn't protected"
   }
 
   "Line {warning.line}: {problem}.\n"
