@@ -573,6 +573,61 @@ test "tune keeps the old search if no candidate beats it" with scenarios {
   })
 }
 
+// The places go from 3 and 3 to 2 and 6, so both means are exactly 1/3.
+test "tune keeps the old search if a candidate only leads by rounding" with scenarios {
+  listed = List.filled_by(9, at => {
+    length = [64, 66, 65, 64, 64, 65, 64, 64, 64][at]
+    article(at + 1, "", (if at < 3 { "a" } else { "b" }) + " x".repeat(length - 1))
+  })
+
+  with_tool(() => {
+    write_file("listed", listed.map(one => json.encode(one)).join("\n"))
+    write_file(
+      "queries",
+      """
+        \{"query": "a", "good": [3]}
+        \{"query": "b", "good": [6]}
+        """,
+    )
+    expect run_command("tune listed queries --weights 2") == none_won("""
+      Queries: 2 judged, 0 skipped.
+       quality  found  better  worse  broken  options
+      0.333333      2       0      0       0  --compat
+      0.333334      2       1      1       0  --lengths exact --fields combined --title-weight 2
+      0.333334      2       1      1       0  --lengths exact --fields separate --title-weight 2
+      0.333333      2       0      0       0  --lengths coded --fields combined --title-weight 2
+      0.333333      2       0      0       0  --lengths coded --fields separate --title-weight 2
+      Best: --compat
+
+      == b
+      Fell from 3 to 6.
+
+      #7 passed #6. Enough alone: true lengths.
+        word     in #7  in #6    old #7    old #6    new #7    new #6       gain
+        b          0+1    0+1  0.432002  0.432002  0.432002  0.429269  +0.002733
+        (all)     0+64   0+65  0.432002  0.432002  0.432002  0.429269  +0.002733
+        (coded)   0+64   0+64
+      """)
+  })
+}
+
+test "a lead of 0.000002 is enough" with scenarios {
+  queries = """
+    \{"query": "reset", "good": [103], "times": 4}
+    \{"query": "vpn", "good": [101], "times": 999996}
+    """
+  with_tool(() => {
+    expect on_demo("tune --lengths exact --fields combined --title-weight 2", queries)
+      == printed("""
+        Queries: 2 judged, 0 skipped.
+         quality  found  better  worse  broken  options
+        0.999998      2       0      0       0  --compat
+        1.000000      2       1      0       0  --lengths exact --fields combined --title-weight 2
+        Best: --lengths exact --fields combined --title-weight 2
+        """)
+  })
+}
+
 test "compare accepts a must query that tune would skip" with scenarios {
   queries = """
     \{"query": "reset password", "good": [103, 105], "times": 40, "must": true}
