@@ -91,6 +91,33 @@ pub spec fn is_tally(tally: Tally, outcomes: [Outcome], top: Int) -> Bool {
     )
 }
 
+// The first outcomes have the higher mean of 1/place, with nothing rounded. To keep to whole
+// numbers, a point is cut into any number of parts that all of the places divide.
+pub spec fn beats_unrounded(first: [Outcome], second: [Outcome], top: Int) -> Bool {
+  every parts: Int {
+    if parts > 0 and places_divide(first, top, parts) and places_divide(second, top, parts) {
+      parts_earned(first, top, parts) * times_asked(second)
+        > parts_earned(second, top, parts) * times_asked(first)
+    }
+  }
+}
+
+spec fn places_divide(outcomes: [Outcome], top: Int, parts: Int) -> Bool {
+  every outcome in outcomes {
+    if outcome.after is some(rank) and rank <= top { parts % rank == 0 }
+  }
+}
+
+spec fn parts_earned(outcomes: [Outcome], top: Int, parts: Int) -> Int {
+  outcomes.sum(outcome => parts_for(outcome.after, top, parts) * outcome.times)
+}
+
+spec fn parts_for(rank: Rank?, top: Int, parts: Int) -> Int {
+  if rank is some(found) and found <= top { parts / found } else { 0 }
+}
+
+spec fn times_asked(outcomes: [Outcome]) -> Int { outcomes.sum(outcome => outcome.times) }
+
 pub fn Tally.is_before(self, other: Tally) -> Bool {
   @quality > other.quality or (@quality == other.quality and @worse < other.worse)
 }

@@ -1,7 +1,7 @@
 // Tries many settings on the saved queries, and chooses the best.
 import ./index { Disagreement, Index }
 import ./input { SavedQuery }
-import ./judging { Outcome, Tally, has_fallen, is_tally }
+import ./judging { Outcome, Tally, beats_unrounded, has_fallen, is_tally }
 import ./ranking { Found, Rank }
 import ./scoring { Fields, Lengths, Settings, TitleWeight, compatible }
 
@@ -175,7 +175,10 @@ pub fn Tuning.best(self) -> read Row? {
     best.tally.quality > @old_row.tally.quality and not @breaks_a_must(best)
   }
 
-  // No row that does so is passed over.
+  // It would still beat it if nothing were rounded.
+  claim if result is some(best) { beats_unrounded(best.outcomes, @old_row.outcomes, @top) }
+
+  // No row that qualifies is passed over.
   claim every position, row in @rows {
     if row.tally.quality > @old_row.tally.quality and not @breaks_a_must(row) {
       result is some(best) and any at in 0..=position { identical(@rows[at], best) }
