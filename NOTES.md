@@ -18,7 +18,8 @@
 7. A good answer is only said to have moved up if it did.
 8. The options in a row of `tune`'s table, given to `search`, yield exactly the places that the row
    was judged by.
-9. A candidate that's named best beats the old search's quality, and makes no `must` query worse.
+9. A candidate that's named best would still beat the old search if nothing were rounded, and makes
+   no `must` query worse.
 10. Deleting the archived articles changes nothing in `tune`'s report.
 11. No word that `--words` leaves out has a larger gain, up or down, than a word that it lists.
 12. `--words` never changes a rank, a score, which swaps are reported, or which settings are named

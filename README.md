@@ -112,9 +112,10 @@ the best rank among its good answers. It's a miss if that's beyond `--top`, or n
   equal, so a query that was already a miss can't get worse.
 - `broken` counts the `must` queries that are worse.
 
-The best is the first candidate that breaks nothing and has a higher quality than the old search.
-If there's none, it prints `Best: --compat`. Then come the queries that get worse with the best, or
-else with the first candidate. Without `--brief`, each has one swap, explained as `compare` does.
+The best is the first candidate that breaks nothing and whose quality is at least 0.000002 above
+the old search's. A smaller lead could come from rounding alone. If there's none, it prints
+`Best: --compat`. Then come the queries that get worse with the best, or else with the first
+candidate. Without `--brief`, each has one swap, explained as `compare` does.
 
 ### Warnings
 
@@ -208,9 +209,10 @@ The proofs don't rule out a crash.
   has one row. A row is judged by where `search`, with the row's settings, ranks each query's
   highest good answer. Its quality and counts follow from those places as described above. Rows go
   by falling quality, and then by fewer worse queries.
-- **The best.** It's the first row that has a higher quality than the old search and makes no `must`
-  query worse. There's a best whenever such a row exists. A `must` query that was already a miss
-  can fall further without counting as worse.
+- **The best.** It's the first row whose quality is at least 0.000002 above the old search's, and
+  that makes no `must` query worse. There's a best whenever such a row exists. It would still beat
+  the old search if neither the points nor the qualities were rounded. A `must` query that was
+  already a miss can fall further without counting as worse.
 
 **Checked on every run:** `compare` checks that the compatibility settings give the Go module's
 exact order and scores for each saved query, and so does a `search` with those settings. `tune`

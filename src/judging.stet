@@ -2,6 +2,8 @@
 import ./input { Times }
 import ./ranking { Rank }
 
+part proofs/judging
+
 // What a query earns. Quality is a mean of these.
 pub type Points = Decimal(6)
 
@@ -91,32 +93,48 @@ pub spec fn is_tally(tally: Tally, outcomes: [Outcome], top: Int) -> Bool {
     )
 }
 
-// The first outcomes have the higher mean of 1/place, with nothing rounded. To keep to whole
-// numbers, a point is cut into any number of parts that all of the places divide.
+// The points are rounded and then their mean is, so a quality can be 0.000001 too high, or nearly
+// that much too low. A smaller lead than this could be rounding alone.
+const least_lead: Points = 0.000002
+
+pub fn Tally.beats(self, other: Tally) -> Bool { @quality - other.quality >= least_lead }
+
+// The first outcomes have the higher mean of 1/place, with nothing rounded.
 pub spec fn beats_unrounded(first: [Outcome], second: [Outcome], top: Int) -> Bool {
-  every parts: Int {
-    if parts > 0 and places_divide(first, top, parts) and places_divide(second, top, parts) {
-      parts_earned(first, top, parts) * times_asked(second)
-        > parts_earned(second, top, parts) * times_asked(first)
-    }
+  is_above(exact_mean(first, top), exact_mean(second, top))
+}
+
+spec fn exact_mean(outcomes: [Outcome], top: Int) -> Fraction {
+  total = exact_total(outcomes, top)
+  Fraction { ..total, denominator: total.denominator * outcomes.sum(outcome => outcome.times) }
+}
+
+spec fn exact_total(outcomes: [Outcome], top: Int) -> Fraction {
+  last = outcomes.last() else return Fraction { numerator: 0, denominator: 1 }
+  plus(exact_total(outcomes[..outcomes.size - 1], top), exact_points(last, top))
+}
+
+spec fn exact_points(outcome: Outcome, top: Int) -> Fraction {
+  if outcome.after is some(rank) and rank <= top {
+    Fraction { numerator: outcome.times, denominator: rank }
+  } else {
+    Fraction { numerator: 0, denominator: 1 }
   }
 }
 
-spec fn places_divide(outcomes: [Outcome], top: Int, parts: Int) -> Bool {
-  every outcome in outcomes {
-    if outcome.after is some(rank) and rank <= top { parts % rank == 0 }
+// A spec type's Ints can be any size.
+spec data Fraction { numerator: Int, denominator: Int }
+
+spec fn plus(first: Fraction, second: Fraction) -> Fraction {
+  Fraction {
+    numerator: first.numerator * second.denominator + second.numerator * first.denominator,
+    denominator: first.denominator * second.denominator,
   }
 }
 
-spec fn parts_earned(outcomes: [Outcome], top: Int, parts: Int) -> Int {
-  outcomes.sum(outcome => parts_for(outcome.after, top, parts) * outcome.times)
+spec fn is_above(first: Fraction, second: Fraction) -> Bool {
+  first.numerator * second.denominator > second.numerator * first.denominator
 }
-
-spec fn parts_for(rank: Rank?, top: Int, parts: Int) -> Int {
-  if rank is some(found) and found <= top { parts / found } else { 0 }
-}
-
-spec fn times_asked(outcomes: [Outcome]) -> Int { outcomes.sum(outcome => outcome.times) }
 
 pub fn Tally.is_before(self, other: Tally) -> Bool {
   @quality > other.quality or (@quality == other.quality and @worse < other.worse)

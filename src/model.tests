@@ -358,7 +358,7 @@ pub fn tune_report(
   rows.push(old_line.cells(top, "--compat"))
   for line in lines { rows.push(line.cells(top, options_of(line.rules))) }
 
-  winner = lines.find_where(line => line.broken == 0 and line.quality > old_line.quality)
+  winner = lines.find_where(line => line.broken == 0 and line.quality >= old_line.quality + 2)
   chosen = lines[winner else 0]
   var report = "Queries: {judged.size} judged, {queries.size - judged.size} skipped.\n"
   report.add(warning_lines(pages, queries, top))

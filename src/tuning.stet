@@ -170,22 +170,33 @@ fn checked_find(index: Index, query: Str) -> Found {
 
 // Returns none if the old search should stay.
 pub fn Tuning.best(self) -> read Row? {
-  // The best beats the old search, and makes no `must` query worse.
-  claim if result is some(best) {
-    best.tally.quality > @old_row.tally.quality and not @breaks_a_must(best)
-  }
+  // The best leads the old search by enough, and makes no `must` query worse.
+  claim if result is some(best) { @qualifies(best) }
 
-  // It would still beat it if nothing were rounded.
+  // It would still beat the old search if nothing were rounded.
   claim if result is some(best) { beats_unrounded(best.outcomes, @old_row.outcomes, @top) }
 
   // No row that qualifies is passed over.
   claim every position, row in @rows {
-    if row.tally.quality > @old_row.tally.quality and not @breaks_a_must(row) {
+    if @qualifies(row) {
       result is some(best) and any at in 0..=position { identical(@rows[at], best) }
     }
   }
 
-  @rows.first_where(row => row.tally.broken == 0 and row.tally.quality > @old_row.tally.quality)
+  prove every row in @rows { (row.tally.broken == 0) == not @breaks_a_must(row) }
+  prove every row in @rows {
+    if row.tally.quality.units >= @old_row.tally.quality.units + 2 {
+      beats_unrounded(row.outcomes, @old_row.outcomes, @top)
+    }
+  } by {
+    judging.lead_survives_rounding(row.outcomes, row.tally, @old_row.outcomes, @old_row.tally, @top)
+  }
+
+  @rows.first_where(row => row.tally.broken == 0 and row.tally.beats(@old_row.tally))
+}
+
+spec fn Tuning.qualifies(self, row: Row) -> Bool {
+  row.tally.quality.units >= @old_row.tally.quality.units + 2 and not @breaks_a_must(row)
 }
 
 spec fn Tuning.breaks_a_must(self, row: Row) -> Bool {

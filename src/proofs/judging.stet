@@ -1,0 +1,100 @@
+// Why a lead of 0.000002 in quality can't come from rounding.
+part of judging
+
+pub proof fn lead_survives_rounding(
+  first: [Outcome],
+  first_tally: Tally,
+  second: [Outcome],
+  second_tally: Tally,
+  top: Int,
+) {
+  require is_tally(first_tally, first, top), is_tally(second_tally, second, top)
+  require first_tally.quality.units >= second_tally.quality.units + 2
+
+  claim beats_unrounded(first, second, top)
+
+  quality_is_close(first, first_tally, top)
+  quality_is_close(second, second_tally, top)
+  means_stay_apart(
+    exact_mean(first, top),
+    first_tally.quality.units,
+    exact_mean(second, top),
+    second_tally.quality.units,
+  )
+}
+
+// The millionths are at most one above the mean, and less than one below it.
+spec fn is_close(millionths: Int, mean: Fraction) -> Bool {
+  mean.denominator > 0
+    and (millionths - 1) * mean.denominator
+      <= 1_000_000 * mean.numerator
+      < (millionths + 1) * mean.denominator
+}
+
+proof fn means_stay_apart(high: Fraction, high_rounded: Int, low: Fraction, low_rounded: Int) {
+  require is_close(high_rounded, high), is_close(low_rounded, low), high_rounded >= low_rounded + 2
+
+  claim is_above(high, low)
+}
+
+// Rounding the points moves the mean by up to half a millionth, and so does rounding the mean.
+proof fn quality_is_close(outcomes: [Outcome], tally: Tally, top: Int) {
+  require is_tally(tally, outcomes, top)
+
+  claim is_close(tally.quality.units, exact_mean(outcomes, top))
+
+  total_is_close(outcomes, top)
+}
+
+// The rounded total is off by at most half a millionth for each time that a query is asked.
+spec fn is_close_total(millionths: Int, asked: Int, total: Fraction) -> Bool {
+  asked >= 0
+    and total.denominator > 0
+    and (2 * millionths - asked) * total.denominator
+      <= 2_000_000 * total.numerator
+      <= (2 * millionths + asked) * total.denominator
+}
+
+proof fn total_is_close(outcomes: [Outcome], top: Int) {
+  claim is_close_total(
+    outcomes.sum(outcome => points(outcome.after, top).units * outcome.times),
+    outcomes.sum(outcome => outcome.times),
+    exact_total(outcomes, top),
+  )
+
+  if outcomes.last() is some(last) {
+    spec earlier = outcomes[..outcomes.size - 1]
+    total_is_close(earlier, top)
+    points_are_close(last, top)
+    sum_is_close(
+      earlier.sum(outcome => points(outcome.after, top).units * outcome.times),
+      earlier.sum(outcome => outcome.times),
+      exact_total(earlier, top),
+      points(last.after, top).units * last.times,
+      last.times,
+      exact_points(last, top),
+    )
+  }
+}
+
+proof fn points_are_close(outcome: Outcome, top: Int) {
+  claim is_close_total(
+    points(outcome.after, top).units * outcome.times,
+    outcome.times,
+    exact_points(outcome, top),
+  )
+}
+
+proof fn sum_is_close(
+  rounded: Int,
+  asked: Int,
+  exact: Fraction,
+  more_rounded: Int,
+  more_asked: Int,
+  more_exact: Fraction,
+) {
+  require is_close_total(rounded, asked, exact),
+    is_close_total(more_rounded, more_asked, more_exact)
+
+  claim is_close_total(rounded + more_rounded, asked + more_asked, plus(exact, more_exact))
+}
