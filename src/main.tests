@@ -84,6 +84,23 @@ test "an article that isn't plainly live or archived is refused" with scenarios 
   })
 }
 
+test "an article number with a point is refused, even if it's archived" with scenarios {
+  with_tool(() => {
+    write_file(
+      "pointed",
+      """
+        \{"number": 2, "title": "VPN", "body": "Install it.", "archived": false, "rating": 4.0}
+        \{"number": 1.0, "title": "Fax", "body": "Gone.", "archived": true}
+        """,
+    )
+    write_file("queries", `{"query": "vpn", "good": [2]}`)
+    for command in ["search pointed vpn", "compare pointed queries", "tune pointed queries"] {
+      expect run_command(command)
+        == refused(`pointed:2: "number": must be a whole number, without a point`)
+    }
+  })
+}
+
 test "damaged articles are searched or refused" (position: u16, new_byte: u8?) with scenarios {
   var damaged = copy articles.bytes
   at = Int(position) % damaged.size
