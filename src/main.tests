@@ -101,6 +101,44 @@ test "an article number with a point is refused, even if it's archived" with sce
   })
 }
 
+test "a whole number is just digits, though an ignored field may hold any number" (
+  whole: u32,
+  is_archived: Bool,
+) with scenarios {
+  written = "{whole}{each("", ".0", ".00", ".5", "e0", "E+1", ".0e0")}"
+  is_plain = written == "{whole}"
+  with_tool(() => {
+    // Each field of either file that holds a number, and whether it may be written so.
+    for (number, ignored, good, times, is_allowed) in [
+      (written, "1", "1", "1", is_plain),
+      ("1", written, "1", "1", true),
+      ("1", "1", written, "1", is_plain),
+      ("1", "1", "1", written, is_plain and 1 <= whole <= 1_000_000),
+    ] {
+      write_file(
+        "listed",
+        "\{\"old\": \{\"number\": {ignored}}, \"number\": {number} , \"rating\": {ignored},"
+          + " \"title\": \"v1.0\", \"body\": \"\", \"archived\": {is_archived}}",
+      )
+      write_file("queries", "\{\"query\": \"vpn\", \"good\": [{good}], \"times\": {times}}")
+      outcome = run_command("compare listed queries")
+      expect outcome.exit_code == if is_allowed { 0 } else { 2 }
+      expect outcome.stdout.is_empty() == not is_allowed
+    }
+  })
+}
+
+// A stricter reader would refuse these, along with a number's point.
+test "an article may have half of an emoji, and repeat an ignored field" with scenarios {
+  with_tool(() => {
+    write_file(
+      "odd",
+      articles.replace(`"Ann"`, `"Ann", "author": 4.0`).replace("help", `help \ud83d`),
+    )
+    expect run_command("search odd vpn") == run_command("search articles vpn")
+  })
+}
+
 test "damaged articles are searched or refused" (position: u16, new_byte: u8?) with scenarios {
   var damaged = copy articles.bytes
   at = Int(position) % damaged.size
