@@ -41,8 +41,8 @@
 - Each word's score is rounded to six places, so scores are equal exactly when they print alike.
   With separate fields, each field's is. A rarity uses Go's logarithm, and is first rounded to a
   32-bit float.
-- Article numbers are whole numbers from 0. A file that uses one twice is refused, even if one of
-  the two articles is archived.
+- Article numbers are whole numbers from 0, with no point or exponent. A file that writes one as
+  1.0, or uses one twice, is refused, even if the article is archived.
 - Blank lines in either file are skipped. An unknown field in a saved query is refused.
 - A good answer's ranks are among all the matches, whatever `--top` is. One that's listed twice for
   a query counts once. One that's archived, unknown or has none of the words counts as not found.

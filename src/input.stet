@@ -23,8 +23,23 @@ SavedQuery is Json {
 
 pub fn read_catalog(file: cli.File) -> Catalog {
   var catalog = Catalog.new()
-  each_record(file, (line, _) => catalog.add(json.decode<Article>(line)))
+  each_record(file, (line, _) => catalog.add(read_article(line)))
   catalog
+}
+
+data WrittenNumber is Json { number: json.RawJson }
+
+// `decode` takes 1.0 for 1, and so does `decode_strict` if it's told to ignore unknown fields.
+fn read_article(line: [u8]) -> Article {
+  article = json.decode<Article>(line)
+  if json.decode<WrittenNumber>(line).number.text().has('.') {
+    fail json.Error {
+      path: "number",
+      reason: "must be a whole number, without a point",
+    }.with_logged_path("number")
+  }
+
+  article
 }
 
 pub fn read_queries(file: cli.File) -> List<SavedQuery> {
