@@ -263,6 +263,14 @@ test "the summary counts each direction" with scenarios {
   })
 }
 
+test "the summary has no thousands separator" with scenarios {
+  with_tool(() => {
+    expect on_demo("compare --brief", "\{\"query\": \"z\"}\n".repeat(1000)) == printed(
+      "== z\nNo article matches.\n\n".repeat(1000) + "The top 10 changed for 0 of 1000 queries."
+    )
+  })
+}
+
 test "compare stops with 1 at a query that the old module ranks differently" with scenarios {
   queries = """
     \{"query": "printers"}

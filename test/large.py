@@ -52,7 +52,7 @@ save("queries", queries)
 
 # Every rank is the old one under the compatibility settings.
 report = run("compare", "articles", "queries", "--compat")
-assert report.endswith(f"The top 10 changed for 0 of {query_count:,} queries.\n"), report[-200:]
+assert report.endswith(f"The top 10 changed for 0 of {query_count} queries.\n"), report[-200:]
 
 # Deleting the archived articles changes nothing in the whole report.
 report = run("compare", "articles", "queries")
