@@ -63,3 +63,4 @@
 - `--words` goes after the command's name, as `--brief` does. Its N is checked even with `--brief`.
 - The `(other)` row is there exactly when a left-out word adds to an old or new score of either
   article, even if its gain is 0. It isn't one of the N, and always comes after them.
+- No report has thousands separators.

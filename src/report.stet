@@ -57,8 +57,8 @@ pub fn good_answer(number: Number, verdict: Verdict) -> Text {
 }
 
 pub fn summary(query_count: Int, changed_count: Int, top: Int, verdicts: [Verdict]) -> Text {
-  queries =
-    "The top {top} changed for {changed_count} of {query_count.with_noun("query", "queries")}.\n"
+  noun = if query_count == 1 { "query" } else { "queries" }
+  queries = "The top {top} changed for {changed_count} of {query_count} {noun}.\n"
   if verdicts.is_empty() { return queries }
 
   up = verdicts.count(verdict => verdict is :up(_, _))
