@@ -1,12 +1,5 @@
 # Notes
 
-## Open questions
-- **With `--words`, should a table still add up?** The ticket asks for just the N words, but then
-  the rows fall short of `(all)` whenever a word that's left out scored anything, against rule 6.
-  For "reset password" in the demo, `--words 1` would explain 1.916220 of #103's 4.137597. The
-  ticket doesn't name that rule, so it's kept: just those tables get one more row, `(other)`, with
-  the left-out words' totals. If you'd rather not have the row, rule 6 needs an exception.
-
 ## Rules that must always hold
 1. With the compatibility settings on, I get exactly the old order.
 2. A higher score comes first, and equal scores are in order of article number.

@@ -161,6 +161,19 @@ query is judged or a `must` query would be skipped, and with 4 if its report say
 
 ## Limits
 
+- **Something that means nothing can count as a rare word, and put the wrong article first,** even
+  where the old search didn't. In the demo, the old search ranks "Set up the VPN" first for each of
+  these, and the default settings don't:
+  - **An unimportant word.** "VPN is so slow" ranks "Working abroad" first, since it's one of only
+    two articles that have "so".
+  - **The "t" of "won't".** "VPN won't connect" does too, since that article has the "t" of "aren't".
+  - **An emoji's invisible mark.** If you add an article with the title "Thank you all ❤️", then
+    "⚠️ vpn" ranks it first. Both emoji end in U+FE0F, which is a word by itself.
+- **A search can miss a word that a reader sees.**
+  - **Inside Chinese text,** which has no spaces to split it at: "密码" misses "如何重置密码".
+  - **With a Greek final sigma:** "οδος" misses "ΟΔΟΣ", which is counted as "οδοσ".
+  - **With a combining accent:** "café" misses a "Café" that's written with "e" and then U+0301.
+  - **With a soft hyphen:** "password" misses one that has U+00AD between "pass" and "word".
 - **A word right after an emoji may not be found.** A search for "vpn" misses "⚠️VPN outage". That
   emoji ends in an invisible mark, U+FE0F, which the old module counts as part of the next word.
 - **A word that nearly every article has hardly ranks them.** Scores have six places. When all of
