@@ -17,7 +17,7 @@ and needs the folder main.foreign beside it.
        3  2.126724     #104  Reset a meeting room screen
 
 The articles file has one JSON object on each line. All four fields are required, and any others
-are ignored.
+are ignored. The `number` is written with no point, so 1.0 is refused.
 
     {"number": 108, "title": "Annual leave", "body": "Book your days…", "archived": false}
 
@@ -226,6 +226,10 @@ The proofs don't rule out a crash.
   that makes no `must` query worse. There's a best whenever such a row exists. It would still beat
   the old search if neither the points nor the qualities were rounded. A `must` query that was
   already a miss can fall further without counting as worse.
+- **Warnings.** `tune` has one for each good answer that isn't a live article, and for each `must`
+  query that the old search misses. It has no others, and they go by line number. So a row with
+  0 broken never lowers a `must` query that has no warning. Numbering the lines, the order within
+  a query, and that a repeated number is named once, are only tested.
 
 **Checked on every run:** `compare` checks that the compatibility settings give the Go module's
 exact order and scores for each saved query, and so does a `search` with those settings. `tune`
@@ -245,6 +249,7 @@ that the program exits with 1 if it fails.
 - All that the commands print is what a plain model prints (src/model.tests), for generated
   articles, queries and values of `--top` and `--words`, and seven mixes of the scoring options
   (twelve for `tune`).
+- No number in a report has a thousands separator.
 - The exit codes other than 1.
 
 With 100,000 articles (130 MB), a search took about 9 seconds, nearly all of it to count the words.

@@ -30,7 +30,7 @@ fn points(rank: Rank?, top: Int) -> Points {
   Points(1).div(place(rank, top) else return 0, :half_up)
 }
 
-spec fn is_within(rank: Rank?, limit: Int) -> Bool { rank is some(found) and found <= limit }
+pub spec fn is_within(rank: Rank?, limit: Int) -> Bool { rank is some(found) and found <= limit }
 
 // It's the whole number nearest to the fraction, or the higher of two.
 spec fn is_rounded(whole: Int, numerator: Int, denominator: Int) -> Bool {

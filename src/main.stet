@@ -155,6 +155,17 @@ fn tune(articles: cli.File, queries: cli.File, options: Options, own: TuneOption
       and top == options.top
   }
 
+  // The report is given the warnings for all of the saved queries, and for this tuning.
+  claim before report.choice(reported, _, warned) {
+    last warnings.of(checked, known, judged_by) returned found
+      and warned == found
+      and identical(judged_by, reported)
+      and last input.read_queries returned saved_queries
+      and checked == saved_queries
+      and last input.read_catalog returned catalog
+      and identical(known, catalog)
+  }
+
   claim before report.one_swap(_, _, limit) { limit == own.words }
 
   saved_queries = input.read_queries(queries)
