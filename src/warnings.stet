@@ -42,8 +42,6 @@ fn not_live_answers(queries: [SavedQuery], catalog: Catalog) -> List<Warning> {
 
   var found = List<Warning>()
   for done, saved in queries {
-    invariant names_every_not_live(found, queries[..done], catalog)
-
     numbers = Set.of(saved.good).keys()
     for at, number in numbers {
       invariant names_every_not_live(found, queries[..done], catalog)

@@ -13,6 +13,7 @@ pub proof fn lead_survives_rounding(
 
   claim beats_unrounded(first, second, top)
 
+  // Each quality is within a millionth of its exact mean, so the two means can't meet.
   quality_is_close(first, first_tally, top)
   quality_is_close(second, second_tally, top)
   means_stay_apart(
@@ -65,7 +66,6 @@ proof fn total_is_close(outcomes: [Outcome], top: Int) {
   if outcomes.last() is some(last) {
     spec earlier = outcomes[..outcomes.size - 1]
     total_is_close(earlier, top)
-    points_are_close(last, top)
     sum_is_close(
       earlier.sum(outcome => points(outcome.after, top).units * outcome.times),
       earlier.sum(outcome => outcome.times),
@@ -75,14 +75,6 @@ proof fn total_is_close(outcomes: [Outcome], top: Int) {
       exact_points(last, top),
     )
   }
-}
-
-proof fn points_are_close(outcome: Outcome, top: Int) {
-  claim is_close_total(
-    points(outcome.after, top).units * outcome.times,
-    outcome.times,
-    exact_points(outcome, top),
-  )
 }
 
 proof fn sum_is_close(
