@@ -3,40 +3,30 @@ import json
 import random
 import server/scenarios { CommandResult, run_command, write_file }
 import ./catalog { Article }
+import ./command_tests/harness {
+  articles_file, demo, few_articles, printed, refused, run_on, search_in, swap_lines, swapping,
+  write_inputs,
+}
 import ./model { Query, Rules }
 import ./old_search { OldHit, OldIndex }
 import ./samples { Draft, Word, archived, article, articles_of, text_of }
 
-const articles = """
-  \{"number": 2, "title": "VPN", "body": "help", "archived": false, "author": "Ann"}
-
-  \{"number": 3, "title": "VPN", "body": "vpn", "archived": true}
-  \{"number": 1, "title": "Help\\u001b", "body": "vpn", "archived": false}
-  """
-
-fn with_tool(scene: fn()) {
-  scenarios.run(main, autostart: false, files: [("articles", articles)], scene)
-}
-
-fn printed(lines: Str) -> CommandResult { CommandResult { stdout: "{lines}\n" } }
-
-fn refused(message: Str) -> CommandResult {
-  CommandResult { exit_code: 2, stderr: "truelengths: {message}\n" }
-}
+pub fn with_tool(scene: fn()) { scenarios.run(main, autostart: false, scene) }
 
 test "search lists the live articles, with titles that are safe to print" with scenarios {
   with_tool(() => {
-    expect run_command("search articles VPN printer") == printed("""
+    expect search_in(few_articles, "VPN printer") == printed("""
       rank     score  article  title
          1  0.250692       #2  VPN
          2  0.182322       #1  Help\u{fffd}
       """)
-    expect run_command("search articles printer") == printed("No article matches.")
+    expect search_in(few_articles, "printer") == printed("No article matches.")
   })
 }
 
 test "each option changes the search" with scenarios {
   with_tool(() => {
+    write_inputs(few_articles)
     old_first = printed("rank     score  article  title\n   1  1.386294       #2  VPN")
     expect run_command("search articles vpn --top 1 --compat") == old_first
     expect run_command("--top 1 --fields separate --lengths coded search articles vpn") == old_first
@@ -52,7 +42,7 @@ test "options that make no sense are refused" with scenarios {
       "--title-weight nan",
       "--compat --fields combined",
     ] {
-      outcome = run_command("search articles vpn {wrong}")
+      outcome = search_in(few_articles, "vpn {wrong}")
       expect outcome.exit_code == 2 and outcome.stdout == ""
     }
   })
@@ -62,11 +52,24 @@ test "a mistake in the articles is reported with its line" with scenarios {
   with_tool(() => {
     expect run_command("search missing vpn") == refused("missing: no such file or folder")
 
-    write_file("twice", "{articles}\n{articles}")
-    expect run_command("search twice vpn") == refused("twice:5: there's already an article 2")
+    twice = "{few_articles}\n{few_articles}"
+    expect search_in(twice, "vpn") == refused("articles:5: there's already an article 2")
 
-    write_file("misspelled", articles.replace(`"archived": true`, `"archive": true`))
-    expect run_command("search misspelled vpn") == refused(`misspelled:3: "archived": is needed`)
+    misspelled = few_articles.replace(`"archived": true`, `"archive": true`)
+    expect search_in(misspelled, "vpn") == refused(`articles:3: "archived": is needed`)
+  })
+}
+
+test "a message names the file as it was given" with scenarios {
+  with_tool(() => {
+    write_inputs(demo)
+    write_file("other.jsonl", `{"query": "fax", "good": [112], "must": true}`)
+    write_file("empty.jsonl", "")
+    expect run_command("search other.jsonl vpn").stderr.starts_with("truelengths: other.jsonl:1: ")
+    expect run_command("tune articles other.jsonl")
+      == refused("other.jsonl:1: a must query needs a good answer that's a live article")
+    expect run_command("tune articles empty.jsonl")
+      == refused("empty.jsonl: no query has a good answer that's a live article")
   })
 }
 
@@ -78,25 +81,22 @@ test "an article that isn't plainly live or archived is refused" with scenarios 
       (`"true"`, "must be true or false"),
       ("1", "must be true or false"),
     ] {
-      write_file("unclear", articles.replace("true", unclear))
-      expect run_command("search unclear vpn") == refused("unclear:3: \"archived\": {problem}")
+      expect search_in(few_articles.replace("true", unclear), "vpn")
+        == refused("articles:3: \"archived\": {problem}")
     }
   })
 }
 
 test "an article number with a point is refused, even if it's archived" with scenarios {
+  pointed = """
+    \{"number": 2, "title": "VPN", "body": "Install it.", "archived": false, "rating": 4.0}
+    \{"number": 1.0, "title": "Fax", "body": "Gone.", "archived": true}
+    """
   with_tool(() => {
-    write_file(
-      "pointed",
-      """
-        \{"number": 2, "title": "VPN", "body": "Install it.", "archived": false, "rating": 4.0}
-        \{"number": 1.0, "title": "Fax", "body": "Gone.", "archived": true}
-        """,
-    )
-    write_file("queries", `{"query": "vpn", "good": [2]}`)
-    for command in ["search pointed vpn", "compare pointed queries", "tune pointed queries"] {
+    write_inputs(pointed, `{"query": "vpn", "good": [2]}`)
+    for command in ["search articles vpn", "compare articles queries", "tune articles queries"] {
       expect run_command(command)
-        == refused(`pointed:2: "number": must be a whole number, without a point`)
+        == refused(`articles:2: "number": must be a whole number, without a point`)
     }
   })
 }
@@ -115,13 +115,11 @@ test "a whole number is just digits, though an ignored field may hold any number
       ("1", "1", written, "1", is_plain),
       ("1", "1", "1", written, is_plain and 1 <= whole <= 1_000_000),
     ] {
-      write_file(
-        "listed",
+      articles =
         "\{\"old\": \{\"number\": {ignored}}, \"number\": {number} , \"rating\": {ignored},"
-          + " \"title\": \"v1.0\", \"body\": \"\", \"archived\": {is_archived}}",
-      )
-      write_file("queries", "\{\"query\": \"vpn\", \"good\": [{good}], \"times\": {times}}")
-      outcome = run_command("compare listed queries")
+          + " \"title\": \"v1.0\", \"body\": \"\", \"archived\": {is_archived}}"
+      queries = "\{\"query\": \"vpn\", \"good\": [{good}], \"times\": {times}}"
+      outcome = run_on(articles, queries, "compare")
       expect outcome.exit_code == if is_allowed { 0 } else { 2 }
       expect outcome.stdout.is_empty() == not is_allowed
     }
@@ -130,44 +128,26 @@ test "a whole number is just digits, though an ignored field may hold any number
 
 // A stricter reader would refuse these, along with a number's point.
 test "an article may have half of an emoji, and repeat an ignored field" with scenarios {
+  odd = few_articles.replace(`"Ann"`, `"Ann", "author": 4.0`).replace("help", `help \ud83d`)
   with_tool(() => {
-    write_file(
-      "odd",
-      articles.replace(`"Ann"`, `"Ann", "author": 4.0`).replace("help", `help \ud83d`),
-    )
-    expect run_command("search odd vpn") == run_command("search articles vpn")
+    expect search_in(odd, "vpn") == search_in(few_articles, "vpn")
   })
 }
 
 test "damaged articles are searched or refused" (position: u16, new_byte: u8?) with scenarios {
-  var damaged = copy articles.bytes
+  var damaged = copy few_articles.bytes
   at = Int(position) % damaged.size
   if new_byte is some(byte) { damaged[at] = byte } else { damaged.truncate(at) }
   with_tool(() => {
-    write_file("damaged", damaged)
-    outcome = run_command("search damaged vpn")
-    is_refused = outcome.exit_code == 2 and outcome.stderr.starts_with("truelengths: damaged:")
+    outcome = search_in(damaged, "vpn")
+    is_refused = outcome.exit_code == 2 and outcome.stderr.starts_with("truelengths: articles:")
     expect if is_refused { outcome.stdout == "" } else { outcome.exit_code == 0 }
   })
 }
 
-// Article 2 has the word four times in its body, and 1 has it once in its title.
-const swapping = """
-  \{"number": 1, "title": "VPN", "body": "ask for help", "archived": false}
-  \{"number": 2, "title": "Travel", "body": "vpn vpn vpn vpn{" x".repeat(13)}", "archived": false}
-  \{"number": 3, "title": "Old VPN", "body": "", "archived": true}
-  \{"number": 4, "title": "Printers", "body": "{" x".repeat(100)}", "archived": false}
-  """
-
-fn compare_swapping(queries: Str, options: Str = "") -> CommandResult {
-  write_file("swapping", swapping)
-  write_file("queries", queries)
-  run_command("compare swapping queries {options}".trim())
-}
-
 test "compare explains a swap word by word" with scenarios {
   with_tool(() => {
-    expect compare_swapping(`{"query": "VPN abroad?"}`) == printed("""
+    expect run_on(swapping, `{"query": "VPN abroad?"}`, "compare") == printed("""
       == VPN abroad?
       old  new  old score  new score  article  title
         2    1   1.852210   0.878671       #2  Travel
@@ -186,25 +166,25 @@ test "compare explains a swap word by word" with scenarios {
 }
 
 test "nothing swaps under the compatibility settings, and --brief explains nothing" with scenarios {
+  option = each("--compat", "--brief")
   with_tool(() => {
-    expect not compare_swapping(`{"query": "vpn"}`, each("--compat", "--brief")).stdout
-      .contains("passed")
+    expect not run_on(swapping, `{"query": "vpn"}`, "compare {option}").stdout.contains("passed")
   })
 }
 
 test "a saved query with an unknown field is refused" with scenarios {
   with_tool(() => {
-    expect compare_swapping(`{"query": "vpn", "god": [1]}`)
+    expect run_on(swapping, `{"query": "vpn", "god": [1]}`, "compare")
       == refused("queries:1: god isn't allowed here. Did you mean good?")
   })
 }
 
 test "compare checks times and must, but doesn't use them" with scenarios {
   with_tool(() => {
-    plain = compare_swapping(`{"query": "vpn"}`)
+    plain = run_on(swapping, `{"query": "vpn"}`, "compare")
     expect plain.exit_code == 0
     for fields in [`"times": 1, "must": false`, `"times": 1000000, "must": true`] {
-      expect compare_swapping("\{\"query\": \"vpn\", {fields}}") == plain
+      expect run_on(swapping, "\{\"query\": \"vpn\", {fields}}", "compare") == plain
     }
 
     for (field, problem) in [
@@ -216,7 +196,8 @@ test "compare checks times and must, but doesn't use them" with scenarios {
       (`"must": 1`, `"must": must be true or false`),
       (`"must": null`, `"must": is null`),
     ] {
-      expect compare_swapping("\{\"query\": \"vpn\", {field}}") == refused("queries:1: {problem}")
+      expect run_on(swapping, "\{\"query\": \"vpn\", {field}}", "compare")
+        == refused("queries:1: {problem}")
     }
   })
 }
@@ -228,7 +209,7 @@ test "compare says what became of each good answer, once" with scenarios {
     \{"query": "\\n?"}
     """
   with_tool(() => {
-    expect compare_swapping(queries, "--brief --top 1") == printed("""
+    expect run_on(swapping, queries, "compare --brief --top 1") == printed("""
       == vpn
       old  new  old score  new score  article  title
         2    1   1.852210   0.878671       #2  Travel
@@ -255,17 +236,17 @@ test "compare says what became of each good answer, once" with scenarios {
 
 test "the summary counts each direction" with scenarios {
   with_tool(() => {
-    expect compare_swapping(`{"query": "vpn", "good": [2]}`).stdout
+    expect run_on(swapping, `{"query": "vpn", "good": [2]}`, "compare").stdout
       .ends_with("1 moved up, 0 moved down, 0 stayed, 0 not found.\n")
-    expect compare_swapping(`{"query": "vpn", "good": [1]}`).stdout
+    expect run_on(swapping, `{"query": "vpn", "good": [1]}`, "compare").stdout
       .ends_with("0 moved up, 1 moved down, 0 stayed, 0 not found.\n")
-    expect compare_swapping("") == printed("The top 10 changed for 0 of 0 queries.")
+    expect run_on(swapping, "", "compare") == printed("The top 10 changed for 0 of 0 queries.")
   })
 }
 
 test "the summary has no thousands separator" with scenarios {
   with_tool(() => {
-    expect on_demo("compare --brief", "\{\"query\": \"z\"}\n".repeat(1000)) == printed(
+    expect run_on(demo, "\{\"query\": \"z\"}\n".repeat(1000), "compare --brief") == printed(
       "== z\nNo article matches.\n\n".repeat(1000) + "The top 10 changed for 0 of 1000 queries."
     )
   })
@@ -284,7 +265,7 @@ test "compare stops with 1 at a query that the old module ranks differently" wit
 
     // The real answer is [first, second].
     OldIndex.search.answer_next(each([second, first], [first], [first, second, second], []))
-    expect compare_swapping(queries, each("", "--brief --top 1")) == CommandResult {
+    expect run_on(swapping, queries, each("compare", "compare --brief --top 1")) == CommandResult {
       exit_code: 1,
       stdout: """
         == printers
@@ -303,11 +284,11 @@ test "search prints nothing if the old settings don't give the old ranking" with
   second = OldHit { number: 1, millionths: 693147 }
   with_tool(() => {
     OldIndex.search.answer_next([first, second])
-    expect run_command("search articles vpn {options}").exit_code == 0
+    expect search_in(few_articles, "vpn {options}").exit_code == 0
 
     off_by_a_millionth = OldHit { ..second, millionths: 693148 }
     OldIndex.search.answer_next(each([second, first], [first], [first, off_by_a_millionth]))
-    expect run_command("search articles vpn {options}") == CommandResult {
+    expect search_in(few_articles, "vpn {options}") == CommandResult {
       exit_code: 1,
       stderr: "truelengths: the compatibility settings don't give the old ranking for: vpn\n",
     }
@@ -325,14 +306,10 @@ fn compare_reordered(query: Str, options: Str = "") -> Text {
     article(6, "leave", "x ".repeat(71)),
     article(7, "leave", "x ".repeat(64)),
   ]
-  write_file("reordered", listed.map(one => json.encode(one)).join("\n"))
-  write_file("queries", "\{\"query\": \"{query}\"}")
-  outcome = run_command("compare reordered queries {options}".trim())
+  outcome = run_on(articles_file(listed), "\{\"query\": \"{query}\"}", "compare {options}")
   expect outcome.exit_code == 0 and outcome.stderr == ""
   outcome.stdout
 }
-
-fn swap_lines(report: Str) -> List<Str> { report.lines().filter(line => line.contains(" passed ")) }
 
 test "compare prints every swap that --top lets in" with scenarios {
   with_tool(() => {
@@ -366,6 +343,12 @@ test "a swap is blamed on the changes that are enough for it, by name" with scen
   })
 }
 
+fn queries_file(queries: [Query]) -> Text {
+  queries
+    .map(saved => (if saved.follows_blank { "\n" } else { "" }) + json.encode(saved))
+    .join("\n")
+}
+
 // Each way to choose the scoring, with what README.md says that it means.
 const scorings: List<(Text, Rules)> = [
   ("", Rules { is_coded: false, is_separate: false, title_weight: 2.0 }),
@@ -395,20 +378,20 @@ fn expect_model_output(
 ) {
   (chosen, rules) = scorings[scoring]
   options = if top is some(count) { "{chosen} --top {count}" } else { chosen }
-  write_file("listed", listed.map(one => json.encode(one)).join("\n"))
-  write_file("queries", queries.map(saved => json.encode(saved)).join("\n"))
+  write_inputs(articles_file(listed), queries_file(queries))
   for saved in queries {
     // Each word is an operand of its own. The empty one lets a query have no words.
-    expect run_command("search listed '' {saved.query} {options}")
+    expect run_command("search articles '' {saved.query} {options}")
       == CommandResult { stdout: model.search_report(listed, saved.query, rules, top else 10) }
   }
 
   brief = model.compare_report(listed, queries, rules, top else 10, is_brief: true)
-  expect run_command("compare listed queries --brief {options}") == CommandResult { stdout: brief }
+  expect run_command("compare articles queries --brief {options}")
+    == CommandResult { stdout: brief }
   whole = model.compare_report(listed, queries, rules, top else 10, is_brief: false)
-  expect run_command("compare listed queries {options}") == CommandResult { stdout: whole }
+  expect run_command("compare articles queries {options}") == CommandResult { stdout: whole }
   cut = model.compare_report(listed, queries, rules, top else 10, is_brief: false, word_limit)
-  expect run_command("compare listed queries --words {word_limit} {options}")
+  expect run_command("compare articles queries --words {word_limit} {options}")
     == CommandResult { stdout: cut }
 }
 
@@ -462,15 +445,6 @@ test "they do when there are more matches than --top, and many swaps and ties" w
   with_tool(() => expect_model_output(listed, queries, scoring, top, FewWords(1 + scoring % 3)))
 }
 
-const demo_articles: [u8] = embed "../demo/articles.jsonl"
-
-// Runs a command, with any options after its name, on the demo's articles.
-fn on_demo(command: Str, queries: Str) -> CommandResult {
-  write_file("articles.jsonl", demo_articles)
-  write_file("queries.jsonl", queries)
-  run_command("{command} articles.jsonl queries.jsonl")
-}
-
 fn none_won(lines: Str) -> CommandResult { CommandResult { ..printed(lines), exit_code: 4 } }
 
 test "tune tries twenty candidates, and names the best" with scenarios {
@@ -482,7 +456,7 @@ test "tune tries twenty candidates, and names the best" with scenarios {
     \{"query": "fax", "good": [112]}
     """
   with_tool(() => {
-    expect on_demo("tune", queries) == printed("""
+    expect run_on(demo, queries, "tune") == printed("""
       Queries: 4 judged, 1 skipped.
       Line 1: good answer #105 isn't a live article.
       Line 5: good answer #112 isn't a live article.
@@ -523,7 +497,7 @@ test "tune passes over a candidate that breaks a must query, and explains what t
     \{"query": "leave"}
     """
   with_tool(() => {
-    expect on_demo("tune --lengths exact --fields combined --weights 0.50,1,2.0,1", queries)
+    expect run_on(demo, queries, "tune --lengths exact --fields combined --weights 0.50,1,2.0,1")
       == printed("""
         Queries: 4 judged, 1 skipped.
          quality  found  better  worse  broken  options
@@ -555,7 +529,7 @@ test "tune explains the first candidate if none won, with ranks beyond --top" wi
     \{"query": "fax", "good": [112, 999]}
     """
   with_tool(() => {
-    expect on_demo("tune --lengths exact --fields combined --title-weight 1 --top 3", queries)
+    expect run_on(demo, queries, "tune --lengths exact --fields combined --title-weight 1 --top 3")
       == none_won("""
         Queries: 4 judged, 1 skipped.
         Line 5: good answer #112 isn't a live article.
@@ -596,7 +570,7 @@ test "tune lists must queries first, then by points lost, then in the file's ord
     \{"query": "reset password", "good": [103], "times": 1000000}
     """
   with_tool(() => {
-    expect on_demo("tune --lengths exact --fields combined --weights 0.5 --brief", queries)
+    expect run_on(demo, queries, "tune --lengths exact --fields combined --weights 0.5 --brief")
       == none_won("""
         Queries: 5 judged, 0 skipped.
          quality  found  better  worse  broken  options
@@ -625,7 +599,7 @@ test "tune keeps the old search if no candidate beats it" with scenarios {
     \{"query": "vpn", "good": [108], "times": 1}
     """
   with_tool(() => {
-    expect on_demo("tune --fields separate --weights 2", queries) == none_won("""
+    expect run_on(demo, queries, "tune --fields separate --weights 2") == none_won("""
       Queries: 2 judged, 0 skipped.
        quality  found  better  worse  broken  options
       0.992188      1       0      0       0  --compat
@@ -643,16 +617,12 @@ test "tune keeps the old search if a candidate only leads by rounding" with scen
     article(at + 1, "", (if at < 3 { "a" } else { "b" }) + " x".repeat(length - 1))
   })
 
+  queries = """
+    \{"query": "a", "good": [3]}
+    \{"query": "b", "good": [6]}
+    """
   with_tool(() => {
-    write_file("listed", listed.map(one => json.encode(one)).join("\n"))
-    write_file(
-      "queries",
-      """
-        \{"query": "a", "good": [3]}
-        \{"query": "b", "good": [6]}
-        """,
-    )
-    expect run_command("tune listed queries --weights 2") == none_won("""
+    expect run_on(articles_file(listed), queries, "tune --weights 2") == none_won("""
       Queries: 2 judged, 0 skipped.
        quality  found  better  worse  broken  options
       0.333333      2       0      0       0  --compat
@@ -680,7 +650,7 @@ test "a lead of 0.000002 is enough" with scenarios {
     \{"query": "vpn", "good": [101], "times": 999996}
     """
   with_tool(() => {
-    expect on_demo("tune --lengths exact --fields combined --title-weight 2", queries)
+    expect run_on(demo, queries, "tune --lengths exact --fields combined --title-weight 2")
       == printed("""
         Queries: 2 judged, 0 skipped.
          quality  found  better  worse  broken  options
@@ -697,7 +667,7 @@ test "compare accepts a must query that tune would skip" with scenarios {
     \{"query": "fax", "good": [112], "must": true}
     """
   with_tool(() => {
-    expect on_demo("compare --brief", queries) == printed("""
+    expect run_on(demo, queries, "compare --brief") == printed("""
       == reset password
       old  new  old score  new score  article  title
         2    1   4.999391   4.137597     #103  Locked out of your account
@@ -722,17 +692,17 @@ test "tune refuses to skip a must query, or every query" with scenarios {
   with_tool(() => {
     must = "\{\"query\": \"fax\", \"good\": {good}, \"must\": true}"
     problem = "a must query needs a good answer that's a live article"
-    expect on_demo("tune", "{judged}\n{must}\n") == refused("queries.jsonl:2: {problem}")
-    expect on_demo("tune", "\n\n{must}\n{must}") == refused("queries.jsonl:3: {problem}")
+    expect run_on(demo, "{judged}\n{must}\n", "tune") == refused("queries:2: {problem}")
+    expect run_on(demo, "\n\n{must}\n{must}", "tune") == refused("queries:3: {problem}")
 
     for queries in ["", must.replace("true", "false")] {
-      expect on_demo("tune", queries)
-        == refused("queries.jsonl: no query has a good answer that's a live article")
+      expect run_on(demo, queries, "tune")
+        == refused("queries: no query has a good answer that's a live article")
     }
 
-    expect on_demo("tune", `{"query": "vpn", "good": [101], "times": 0}`)
-      == refused(`queries.jsonl:1: "times": must be 1 to 1000000`)
-    expect on_demo("tune", `{"query": "vpn", "good": [101], "line": 7}`).exit_code == 2
+    expect run_on(demo, `{"query": "vpn", "good": [101], "times": 0}`, "tune")
+      == refused(`queries:1: "times": must be 1 to 1000000`)
+    expect run_on(demo, `{"query": "vpn", "good": [101], "line": 7}`, "tune").exit_code == 2
   })
 }
 
@@ -742,7 +712,7 @@ test "tune names a mistyped good answer, even with --brief" with scenarios {
     \{"query": "expenses", "good": [1090], "times": 5}
     """
   with_tool(() => {
-    expect on_demo("tune --brief", queries) == printed("""
+    expect run_on(demo, queries, "tune --brief") == printed("""
       Queries: 1 judged, 1 skipped.
       Line 2: good answer #1090 isn't a live article.
        quality  found  better  worse  broken  options
@@ -794,11 +764,11 @@ test "tune names archived and unknown answers alike, once for each query" with s
     """)
   options = "--lengths exact --fields combined --title-weight 2"
   with_tool(() => {
-    expect on_demo("tune {options}", queries) == expected
+    expect run_on(demo, queries, "tune {options}") == expected
 
-    lines = demo_articles.utf8_lossy().lines().map(line => "{line}")
-    write_file("live", lines.filter(line => line.contains(`"archived": false`)).join("\n"))
-    expect run_command("tune live queries.jsonl {options}") == expected
+    lines = demo.utf8_lossy().lines().map(line => "{line}")
+    live = lines.filter(line => line.contains(`"archived": false`)).join("\n")
+    expect run_on(live, queries, "tune {options}") == expected
   })
 }
 
@@ -812,20 +782,21 @@ test "tune names each must query that's already a miss, after its good answers" 
     \{"query": "fax", "good": [112]}
     """
   with_tool(() => {
-    expect on_demo("tune --top 1 --title-weight 2{each("", " --brief")}", queries) == printed("""
-      Queries: 5 judged, 1 skipped.
-      Line 2: this must query is already a miss, so it isn't protected.
-      Line 5: good answer #112 isn't a live article.
-      Line 5: this must query is already a miss, so it isn't protected.
-      Line 6: good answer #112 isn't a live article.
-       quality  found  better  worse  broken  options
-      0.200000      1       0      0       0  --compat
-      0.400000      2       1      0       0  --lengths exact --fields combined --title-weight 2
-      0.400000      2       1      0       0  --lengths coded --fields combined --title-weight 2
-      0.200000      1       0      0       0  --lengths exact --fields separate --title-weight 2
-      0.200000      1       0      0       0  --lengths coded --fields separate --title-weight 2
-      Best: --lengths exact --fields combined --title-weight 2
-      """)
+    expect run_on(demo, queries, "tune --top 1 --title-weight 2{each("", " --brief")}")
+      == printed("""
+        Queries: 5 judged, 1 skipped.
+        Line 2: this must query is already a miss, so it isn't protected.
+        Line 5: good answer #112 isn't a live article.
+        Line 5: this must query is already a miss, so it isn't protected.
+        Line 6: good answer #112 isn't a live article.
+         quality  found  better  worse  broken  options
+        0.200000      1       0      0       0  --compat
+        0.400000      2       1      0       0  --lengths exact --fields combined --title-weight 2
+        0.400000      2       1      0       0  --lengths coded --fields combined --title-weight 2
+        0.200000      1       0      0       0  --lengths exact --fields separate --title-weight 2
+        0.200000      1       0      0       0  --lengths coded --fields separate --title-weight 2
+        Best: --lengths exact --fields combined --title-weight 2
+        """)
   })
 }
 
@@ -838,14 +809,14 @@ test "tune's wrong options are refused by name" with scenarios {
       ("compare --weights 2", "--weights"),
       ("search --weights 2", "--weights"),
     ] {
-      outcome = on_demo(command, `{"query": "vpn", "good": [101]}`)
+      outcome = run_on(demo, `{"query": "vpn", "good": [101]}`, command)
       expect outcome.exit_code == 2 and outcome.stdout == "" and outcome.stderr.contains(name)
     }
 
     for wrong in [
       "", ",", "1,", "1,,2", "1, 2", "0", "2,0.0009", "1000.1", "-1", "nan", "inf", "x",
     ] {
-      outcome = on_demo("tune '--weights={wrong}'", `{"query": "vpn", "good": [101]}`)
+      outcome = run_on(demo, `{"query": "vpn", "good": [101]}`, "tune '--weights={wrong}'")
       expect outcome.exit_code == 2
         and outcome.stdout == ""
         and outcome.stderr.contains("--weights")
@@ -856,9 +827,10 @@ test "tune's wrong options are refused by name" with scenarios {
 test "a weight is printed in its shortest plain form, and a repeat counts once" with scenarios {
   with_tool(() => {
     weights = "1e3,1e-3,+02.50,1000,.001,2.5,0.30000000000000004"
-    outcome = on_demo(
-      "tune --lengths exact --fields combined --weights {weights}",
+    outcome = run_on(
+      demo,
       `{"query": "abroad", "good": [111]}`,
+      "tune --lengths exact --fields combined --weights {weights}",
     )
     expect outcome.stdout.lines().filter_map(line => line.cut_text("--title-weight ").1)
       == ["1000", "0.001", "2.5", "0.30000000000000004"]
@@ -886,12 +858,12 @@ test "tune exits with 1, and not 4, if the old module ranks a judged query diffe
     \{"query": "vpn", "good": [101]}
     """
   with_tool(() => {
-    expect on_demo("tune --brief", queries).exit_code == 4
+    expect run_on(demo, queries, "tune --brief").exit_code == 4
 
     // That's right for "printers", and "fax" is skipped.
     OldIndex.search.answer_next([])
     OldIndex.search.answer_next([])
-    expect on_demo("tune --brief", queries) == CommandResult {
+    expect run_on(demo, queries, "tune --brief") == CommandResult {
       exit_code: 1,
       stderr: "truelengths: the compatibility settings don't give the old ranking for: vpn\n",
     }
@@ -916,11 +888,9 @@ fn tune_as_model(
   top: Int,
   word_limit: Int? = none,
 ) -> CommandResult {
-  write_file("listed", listed.map(one => json.encode(one)).join("\n"))
-  lines = queries.map(saved => (if saved.follows_blank { "\n" } else { "" }) + json.encode(saved))
-  write_file("queries", lines.join("\n"))
+  write_inputs(articles_file(listed), queries_file(queries))
   words: Text = if word_limit is some(count) { " --words {count}" } else { "" }
-  outcome = run_command("tune listed queries --weights 3,0.25,3,1.5 --top {top}{words}")
+  outcome = run_command("tune articles queries --weights 3,0.25,3,1.5 --top {top}{words}")
   expect (outcome.exit_code, outcome.stdout)
     == model.tune_report(listed, queries, [3.0, 0.25, 1.5], top, word_limit)
   outcome
@@ -1003,7 +973,7 @@ test "it does when answers rise and fall, and its swaps are ones that compare pr
       lines = outcome.stdout.lines().filter(line => not line.starts_with("Line "))
       first_options = lines[3][lines[1].size - "options".size..]
       options = if outcome.exit_code == 0 { lines[15].trim_prefix("Best: ") } else { first_options }
-      compared = run_command("compare listed queries --top {top} {options}").stdout
+      compared = run_command("compare articles queries --top {top} {options}").stdout
       swaps = outcome.stdout.split_text("\n\n").filter(part => part.contains(" passed "))
       expect swaps.all(swap => compared.contains(swap))
       swap_count += swaps.size
@@ -1016,7 +986,7 @@ test "it does when answers rise and fall, and its swaps are ones that compare pr
 test "--words lists the largest gains, in columns that fit just those rows" with scenarios {
   queries = `{"query": "Forgotten password, how do I reset?", "good": [103]}`
   with_tool(() => {
-    expect on_demo("compare --words 2", queries) == printed("""
+    expect run_on(demo, queries, "compare --words 2") == printed("""
       == Forgotten password, how do I reset?
       old  new  old score  new score  article  title
         2    1   4.999391   4.137597     #103  Locked out of your account
@@ -1040,7 +1010,7 @@ test "--words lists the largest gains, in columns that fit just those rows" with
 test "--words fills its count with words that gain nothing, in the query's order" with scenarios {
   queries = `{"query": "How do I reset my password?", "good": [103]}`
   with_tool(() => {
-    expect on_demo("compare --words 3", queries) == printed("""
+    expect run_on(demo, queries, "compare --words 3") == printed("""
       == How do I reset my password?
       old  new  old score  new score  article  title
         2    1   4.999391   4.137597     #103  Locked out of your account
@@ -1068,7 +1038,7 @@ test "--words picks each swap's own words, and ignores a gain's sign" with scena
     \{"query": "days leave weeks"}
     """
   with_tool(() => {
-    expect on_demo("compare --words 4", queries) == printed("""
+    expect run_on(demo, queries, "compare --words 4") == printed("""
       == chair screen desk reset
       old  new  old score  new score  article  title
         2    1   6.293469   5.655326     #110  Home office budget
@@ -1110,7 +1080,7 @@ test "--words picks each swap's own words, and ignores a gain's sign" with scena
 test "--words lists all of a shorter query's words, by their gains" with scenarios {
   queries = `{"query": "once link reset new rules password"}`
   with_tool(() => {
-    expect on_demo("compare --words 50", queries) == printed("""
+    expect run_on(demo, queries, "compare --words 50") == printed("""
       == once link reset new rules password
       old  new  old score  new score  article  title
         2    1  10.652123   9.612126     #103  Locked out of your account
@@ -1136,7 +1106,7 @@ test "--words lists all of a shorter query's words, by their gains" with scenari
 test "--words changes nothing with --brief" with scenarios {
   queries = `{"query": "How do I reset my password?", "good": [103]}`
   with_tool(() => {
-    expect on_demo("compare --brief --words 1", queries) == printed("""
+    expect run_on(demo, queries, "compare --brief --words 1") == printed("""
       == How do I reset my password?
       old  new  old score  new score  article  title
         2    1   4.999391   4.137597     #103  Locked out of your account
@@ -1156,7 +1126,7 @@ test "tune takes --words too" with scenarios {
     \{"query": "How do I reset my password?", "good": [102]}
     """
   with_tool(() => {
-    expect on_demo("tune --lengths exact --fields combined --weights 2,1 --words 2", queries)
+    expect run_on(demo, queries, "tune --lengths exact --fields combined --weights 2,1 --words 2")
       == printed("""
         Queries: 2 judged, 0 skipped.
          quality  found  better  worse  broken  options
@@ -1185,7 +1155,7 @@ test "a table still adds up when --words leaves out a word that scored" with sce
     """
   command = each("compare", "tune --lengths exact --fields combined --weights 2")
   with_tool(() => {
-    expect on_demo("{command} --words 1", queries).stdout.contains("""
+    expect run_on(demo, queries, "{command} --words 1").stdout.contains("""
       #103 passed #102. Enough alone: combined fields.
         word      in #103  in #102   old #103   old #102  new #103  new #102       gain
         password      0+2      1+1   1.959844   6.310402  1.916220  2.423626  +3.843152
@@ -1204,19 +1174,20 @@ test "--words takes just the numbers that --top does" with scenarios {
   command = each("compare", "compare --brief", "tune", "tune --brief")
   with_tool(() => {
     for wrong in ["0", "-1", "''", "1.5", "2.0", "1e1", "x", "' 2'", "9223372036854775808"] {
-      expect on_demo("{command} --top {wrong}", queries).exit_code == 2
-      outcome = on_demo("{command} --words {wrong}", queries)
+      expect run_on(demo, queries, "{command} --top {wrong}").exit_code == 2
+      outcome = run_on(demo, queries, "{command} --words {wrong}")
       expect outcome.exit_code == 2 and outcome.stdout == "" and outcome.stderr.contains("--words")
     }
 
     for right in ["+2", "02", "9223372036854775807"] {
-      expect on_demo("{command} --top {right} --words {right}", queries).exit_code == 0
+      expect run_on(demo, queries, "{command} --top {right} --words {right}").exit_code == 0
     }
   })
 }
 
 test "search refuses --words, and the other commands' help has it" with scenarios {
   with_tool(() => {
+    write_inputs(few_articles)
     for command in ["search articles reset password --words 2", "--words 2 search articles vpn"] {
       outcome = run_command(command)
       expect outcome.exit_code == 2 and outcome.stdout == "" and outcome.stderr.contains("--words")
