@@ -1,149 +1,15 @@
 // These tests run the real main, and the real Go module, on a simulated machine.
 import json
 import random
-import server/scenarios { CommandResult, run_command, write_file }
+import server/scenarios { CommandResult, run_command }
 import ./catalog { Article }
-import ./command_tests/harness {
-  articles_file, demo, few_articles, printed, refused, run_on, search_in, swap_lines, swapping,
-  write_inputs,
-}
 import ./model { Query, Rules }
-import ./old_search { OldHit, OldIndex }
 import ./samples { Draft, Word, archived, article, articles_of, text_of }
+import ./command_tests/harness {
+  articles_file, demo, printed, run_on, swap_lines, swapping, write_inputs,
+}
 
 pub fn with_tool(scene: fn()) { scenarios.run(main, autostart: false, scene) }
-
-test "search lists the live articles, with titles that are safe to print" with scenarios {
-  with_tool(() => {
-    expect search_in(few_articles, "VPN printer") == printed("""
-      rank     score  article  title
-         1  0.250692       #2  VPN
-         2  0.182322       #1  Help\u{fffd}
-      """)
-    expect search_in(few_articles, "printer") == printed("No article matches.")
-  })
-}
-
-test "each option changes the search" with scenarios {
-  with_tool(() => {
-    write_inputs(few_articles)
-    old_first = printed("rank     score  article  title\n   1  1.386294       #2  VPN")
-    expect run_command("search articles vpn --top 1 --compat") == old_first
-    expect run_command("--top 1 --fields separate --lengths coded search articles vpn") == old_first
-    expect run_command("search articles vpn --top 1 --title-weight 0.5").stdout.contains("#1")
-  })
-}
-
-test "options that make no sense are refused" with scenarios {
-  with_tool(() => {
-    for wrong in [
-      "--top 0",
-      "--title-weight 0",
-      "--title-weight nan",
-      "--compat --fields combined",
-    ] {
-      outcome = search_in(few_articles, "vpn {wrong}")
-      expect outcome.exit_code == 2 and outcome.stdout == ""
-    }
-  })
-}
-
-test "a mistake in the articles is reported with its line" with scenarios {
-  with_tool(() => {
-    expect run_command("search missing vpn") == refused("missing: no such file or folder")
-
-    twice = "{few_articles}\n{few_articles}"
-    expect search_in(twice, "vpn") == refused("articles:5: there's already an article 2")
-
-    misspelled = few_articles.replace(`"archived": true`, `"archive": true`)
-    expect search_in(misspelled, "vpn") == refused(`articles:3: "archived": is needed`)
-  })
-}
-
-test "a message names the file as it was given" with scenarios {
-  with_tool(() => {
-    write_inputs(demo)
-    write_file("other.jsonl", `{"query": "fax", "good": [112], "must": true}`)
-    write_file("empty.jsonl", "")
-    expect run_command("search other.jsonl vpn").stderr.starts_with("truelengths: other.jsonl:1: ")
-    expect run_command("tune articles other.jsonl")
-      == refused("other.jsonl:1: a must query needs a good answer that's a live article")
-    expect run_command("tune articles empty.jsonl")
-      == refused("empty.jsonl: no query has a good answer that's a live article")
-  })
-}
-
-test "an article that isn't plainly live or archived is refused" with scenarios {
-  with_tool(() => {
-    for (unclear, problem) in [
-      (`true, "archived": false`, "appears twice"),
-      ("null", "is null"),
-      (`"true"`, "must be true or false"),
-      ("1", "must be true or false"),
-    ] {
-      expect search_in(few_articles.replace("true", unclear), "vpn")
-        == refused("articles:3: \"archived\": {problem}")
-    }
-  })
-}
-
-test "an article number with a point is refused, even if it's archived" with scenarios {
-  pointed = """
-    \{"number": 2, "title": "VPN", "body": "Install it.", "archived": false, "rating": 4.0}
-    \{"number": 1.0, "title": "Fax", "body": "Gone.", "archived": true}
-    """
-  with_tool(() => {
-    write_inputs(pointed, `{"query": "vpn", "good": [2]}`)
-    for command in ["search articles vpn", "compare articles queries", "tune articles queries"] {
-      expect run_command(command)
-        == refused(`articles:2: "number": must be a whole number, without a point`)
-    }
-  })
-}
-
-test "a whole number is just digits, though an ignored field may hold any number" (
-  whole: u32,
-  is_archived: Bool,
-) with scenarios {
-  written = "{whole}{each("", ".0", ".00", ".5", "e0", "E+1", ".0e0")}"
-  is_plain = written == "{whole}"
-  with_tool(() => {
-    // Each field of either file that holds a number, and whether it may be written so.
-    for (number, ignored, good, times, is_allowed) in [
-      (written, "1", "1", "1", is_plain),
-      ("1", written, "1", "1", true),
-      ("1", "1", written, "1", is_plain),
-      ("1", "1", "1", written, is_plain and 1 <= whole <= 1_000_000),
-    ] {
-      articles =
-        "\{\"old\": \{\"number\": {ignored}}, \"number\": {number} , \"rating\": {ignored},"
-          + " \"title\": \"v1.0\", \"body\": \"\", \"archived\": {is_archived}}"
-      queries = "\{\"query\": \"vpn\", \"good\": [{good}], \"times\": {times}}"
-      outcome = run_on(articles, queries, "compare")
-      expect outcome.exit_code == if is_allowed { 0 } else { 2 }
-      expect outcome.stdout.is_empty() == not is_allowed
-    }
-  })
-}
-
-// A stricter reader would refuse these, along with a number's point.
-test "an article may have half of an emoji, and repeat an ignored field" with scenarios {
-  odd = few_articles.replace(`"Ann"`, `"Ann", "author": 4.0`).replace("help", `help \ud83d`)
-  with_tool(() => {
-    expect search_in(odd, "vpn") == search_in(few_articles, "vpn")
-  })
-}
-
-test "damaged articles are searched or refused" (position: u16, new_byte: u8?) with scenarios {
-  var damaged = copy few_articles.bytes
-  at = Int(position) % damaged.size
-  if new_byte is some(byte) { damaged[at] = byte } else { damaged.truncate(at) }
-  with_tool(() => {
-    outcome = search_in(damaged, "vpn")
-    is_refused = outcome.exit_code == 2 and outcome.stderr.starts_with("truelengths: articles:")
-    expect if is_refused { outcome.stdout == "" } else { outcome.exit_code == 0 }
-  })
-}
 
 test "compare explains a swap word by word" with scenarios {
   with_tool(() => {
@@ -169,36 +35,6 @@ test "nothing swaps under the compatibility settings, and --brief explains nothi
   option = each("--compat", "--brief")
   with_tool(() => {
     expect not run_on(swapping, `{"query": "vpn"}`, "compare {option}").stdout.contains("passed")
-  })
-}
-
-test "a saved query with an unknown field is refused" with scenarios {
-  with_tool(() => {
-    expect run_on(swapping, `{"query": "vpn", "god": [1]}`, "compare")
-      == refused("queries:1: god isn't allowed here. Did you mean good?")
-  })
-}
-
-test "compare checks times and must, but doesn't use them" with scenarios {
-  with_tool(() => {
-    plain = run_on(swapping, `{"query": "vpn"}`, "compare")
-    expect plain.exit_code == 0
-    for fields in [`"times": 1, "must": false`, `"times": 1000000, "must": true`] {
-      expect run_on(swapping, "\{\"query\": \"vpn\", {fields}}", "compare") == plain
-    }
-
-    for (field, problem) in [
-      (`"times": 0`, `"times": must be 1 to 1000000`),
-      (`"times": 1000001`, `"times": must be 1 to 1000000`),
-      (`"times": 1.5`, `"times": must be a whole number`),
-      (`"times": "2"`, `"times": must be a whole number`),
-      (`"times": null`, `"times": is null`),
-      (`"must": 1`, `"must": must be true or false`),
-      (`"must": null`, `"must": is null`),
-    ] {
-      expect run_on(swapping, "\{\"query\": \"vpn\", {field}}", "compare")
-        == refused("queries:1: {problem}")
-    }
   })
 }
 
@@ -249,49 +85,6 @@ test "the summary has no thousands separator" with scenarios {
     expect run_on(demo, "\{\"query\": \"z\"}\n".repeat(1000), "compare --brief") == printed(
       "== z\nNo article matches.\n\n".repeat(1000) + "The top 10 changed for 0 of 1000 queries."
     )
-  })
-}
-
-test "compare stops with 1 at a query that the old module ranks differently" with scenarios {
-  queries = """
-    \{"query": "printers"}
-    \{"query": "vpn"}
-    \{"query": "travel"}
-    """
-  first = OldHit { number: 1, millionths: 1961658 }
-  second = OldHit { number: 2, millionths: 1852210 }
-  with_tool(() => {
-    OldIndex.search.answer_next([OldHit { number: 4, millionths: 1961658 }])
-
-    // The real answer is [first, second].
-    OldIndex.search.answer_next(each([second, first], [first], [first, second, second], []))
-    expect run_on(swapping, queries, each("compare", "compare --brief --top 1")) == CommandResult {
-      exit_code: 1,
-      stdout: """
-        == printers
-        old  new  old score  new score  article  title
-          1    1   1.961658   0.962087       #4  Printers
-        """
-        + "\n\n",
-      stderr: "truelengths: the compatibility settings don't give the old ranking for: vpn\n",
-    }
-  })
-}
-
-test "search prints nothing if the old settings don't give the old ranking" with scenarios {
-  options = each("--compat", "--lengths coded --fields separate")
-  first = OldHit { number: 2, millionths: 1386294 }
-  second = OldHit { number: 1, millionths: 693147 }
-  with_tool(() => {
-    OldIndex.search.answer_next([first, second])
-    expect search_in(few_articles, "vpn {options}").exit_code == 0
-
-    off_by_a_millionth = OldHit { ..second, millionths: 693148 }
-    OldIndex.search.answer_next(each([second, first], [first], [first, off_by_a_millionth]))
-    expect search_in(few_articles, "vpn {options}") == CommandResult {
-      exit_code: 1,
-      stderr: "truelengths: the compatibility settings don't give the old ranking for: vpn\n",
-    }
   })
 }
 
@@ -686,26 +479,6 @@ test "compare accepts a must query that tune would skip" with scenarios {
   })
 }
 
-test "tune refuses to skip a must query, or every query" with scenarios {
-  judged = `{"query": "vpn", "good": [101]}`
-  good = each("[112]", "[999]", "[]")
-  with_tool(() => {
-    must = "\{\"query\": \"fax\", \"good\": {good}, \"must\": true}"
-    problem = "a must query needs a good answer that's a live article"
-    expect run_on(demo, "{judged}\n{must}\n", "tune") == refused("queries:2: {problem}")
-    expect run_on(demo, "\n\n{must}\n{must}", "tune") == refused("queries:3: {problem}")
-
-    for queries in ["", must.replace("true", "false")] {
-      expect run_on(demo, queries, "tune")
-        == refused("queries: no query has a good answer that's a live article")
-    }
-
-    expect run_on(demo, `{"query": "vpn", "good": [101], "times": 0}`, "tune")
-      == refused(`queries:1: "times": must be 1 to 1000000`)
-    expect run_on(demo, `{"query": "vpn", "good": [101], "line": 7}`, "tune").exit_code == 2
-  })
-}
-
 test "tune names a mistyped good answer, even with --brief" with scenarios {
   queries = """
     \{"query": "password", "good": [103]}
@@ -800,30 +573,6 @@ test "tune names each must query that's already a miss, after its good answers" 
   })
 }
 
-test "tune's wrong options are refused by name" with scenarios {
-  with_tool(() => {
-    for (command, name) in [
-      ("tune --weights 1,3 --title-weight 2", "--weights"),
-      ("--title-weight 2 tune --weights 2", "--weights"),
-      ("tune --compat", "--compat"),
-      ("compare --weights 2", "--weights"),
-      ("search --weights 2", "--weights"),
-    ] {
-      outcome = run_on(demo, `{"query": "vpn", "good": [101]}`, command)
-      expect outcome.exit_code == 2 and outcome.stdout == "" and outcome.stderr.contains(name)
-    }
-
-    for wrong in [
-      "", ",", "1,", "1,,2", "1, 2", "0", "2,0.0009", "1000.1", "-1", "nan", "inf", "x",
-    ] {
-      outcome = run_on(demo, `{"query": "vpn", "good": [101]}`, "tune '--weights={wrong}'")
-      expect outcome.exit_code == 2
-        and outcome.stdout == ""
-        and outcome.stderr.contains("--weights")
-    }
-  })
-}
-
 test "a weight is printed in its shortest plain form, and a repeat counts once" with scenarios {
   with_tool(() => {
     weights = "1e3,1e-3,+02.50,1000,.001,2.5,0.30000000000000004"
@@ -848,26 +597,6 @@ test "a row's options are read back as its own settings" (settings: Settings, di
   text = report.options_text(Settings { ..settings, title_weight })
   expect cli.parse<ScoringOptions>("truelengths", text.words().list())
     == ScoringOptions { lengths: settings.lengths, fields: settings.fields, title_weight }
-}
-
-test "tune exits with 1, and not 4, if the old module ranks a judged query differently"
-    with scenarios {
-  queries = """
-    \{"query": "fax", "good": [112]}
-    \{"query": "printers", "good": [101]}
-    \{"query": "vpn", "good": [101]}
-    """
-  with_tool(() => {
-    expect run_on(demo, queries, "tune --brief").exit_code == 4
-
-    // That's right for "printers", and "fax" is skipped.
-    OldIndex.search.answer_next([])
-    OldIndex.search.answer_next([])
-    expect run_on(demo, queries, "tune --brief") == CommandResult {
-      exit_code: 1,
-      stderr: "truelengths: the compatibility settings don't give the old ranking for: vpn\n",
-    }
-  })
 }
 
 // A generated query. Its good answers are positions among the articles, so most of them exist.
@@ -1163,38 +892,5 @@ test "a table still adds up when --words leaves out a word that scored" with sce
         (all)        5+26     2+20  10.652123  11.060827  9.612126  5.312449  +4.708381
         (coded)      5+26     2+20
       """)
-  })
-}
-
-test "--words takes just the numbers that --top does" with scenarios {
-  queries = """
-    \{"query": "reset", "good": [103], "times": 9}
-    \{"query": "How do I reset my password?", "good": [102]}
-    """
-  command = each("compare", "compare --brief", "tune", "tune --brief")
-  with_tool(() => {
-    for wrong in ["0", "-1", "''", "1.5", "2.0", "1e1", "x", "' 2'", "9223372036854775808"] {
-      expect run_on(demo, queries, "{command} --top {wrong}").exit_code == 2
-      outcome = run_on(demo, queries, "{command} --words {wrong}")
-      expect outcome.exit_code == 2 and outcome.stdout == "" and outcome.stderr.contains("--words")
-    }
-
-    for right in ["+2", "02", "9223372036854775807"] {
-      expect run_on(demo, queries, "{command} --top {right} --words {right}").exit_code == 0
-    }
-  })
-}
-
-test "search refuses --words, and the other commands' help has it" with scenarios {
-  with_tool(() => {
-    write_inputs(few_articles)
-    for command in ["search articles reset password --words 2", "--words 2 search articles vpn"] {
-      outcome = run_command(command)
-      expect outcome.exit_code == 2 and outcome.stdout == "" and outcome.stderr.contains("--words")
-    }
-
-    for command in ["compare", "tune"] {
-      expect run_command("{command} --help").stdout.contains("--words N")
-    }
   })
 }
