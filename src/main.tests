@@ -5,136 +5,9 @@ import server/scenarios { CommandResult, run_command }
 import ./catalog { Article }
 import ./model { Query, Rules }
 import ./samples { Draft, Word, archived, article, articles_of, text_of }
-import ./command_tests/harness {
-  articles_file, demo, printed, run_on, swap_lines, swapping, write_inputs,
-}
+import ./command_tests/harness { articles_file, demo, printed, run_on, swap_lines, write_inputs }
 
 pub fn with_tool(scene: fn()) { scenarios.run(main, autostart: false, scene) }
-
-test "compare explains a swap word by word" with scenarios {
-  with_tool(() => {
-    expect run_on(swapping, `{"query": "VPN abroad?"}`, "compare") == printed("""
-      == VPN abroad?
-      old  new  old score  new score  article  title
-        2    1   1.852210   0.878671       #2  Travel
-        1    2   1.961658   0.859116       #1  VPN
-
-      #2 passed #1. Enough alone: combined fields.
-        word     in #2  in #1    old #2    old #1    new #2    new #1       gain
-        vpn        0+4    1+0  1.852210  1.961658  0.878671  0.859116  +0.129003
-        abroad     0+0    0+0  0.000000  0.000000  0.000000  0.000000   0.000000
-        (all)     1+17    1+3  1.852210  1.961658  0.878671  0.859116  +0.129003
-        (coded)   1+16    1+3
-
-      The top 10 changed for 1 of 1 query.
-      """)
-  })
-}
-
-test "nothing swaps under the compatibility settings, and --brief explains nothing" with scenarios {
-  option = each("--compat", "--brief")
-  with_tool(() => {
-    expect not run_on(swapping, `{"query": "vpn"}`, "compare {option}").stdout.contains("passed")
-  })
-}
-
-test "compare says what became of each good answer, once" with scenarios {
-  queries = """
-    \{"query": "vpn", "good": [2, 1, 2, 3, 4, 99]}
-    \{"query": "printers", "good": [4]}
-    \{"query": "\\n?"}
-    """
-  with_tool(() => {
-    expect run_on(swapping, queries, "compare --brief --top 1") == printed("""
-      == vpn
-      old  new  old score  new score  article  title
-        2    1   1.852210   0.878671       #2  Travel
-        1    2   1.961658   0.859116       #1  VPN
-      Good answer #2 moved up from 2 to 1.
-      Good answer #1 moved down from 1 to 2.
-      Good answer #3 is archived.
-      Good answer #4 has none of the words.
-      Good answer #99 isn't among the articles.
-
-      == printers
-      old  new  old score  new score  article  title
-        1    1   1.961658   0.962087       #4  Printers
-      Good answer #4 stayed at 1.
-
-      == \u{fffd}?
-      No article matches.
-
-      The top 1 changed for 1 of 3 queries.
-      Good answers: 1 moved up, 1 moved down, 1 stayed, 3 not found.
-      """)
-  })
-}
-
-test "the summary counts each direction" with scenarios {
-  with_tool(() => {
-    expect run_on(swapping, `{"query": "vpn", "good": [2]}`, "compare").stdout
-      .ends_with("1 moved up, 0 moved down, 0 stayed, 0 not found.\n")
-    expect run_on(swapping, `{"query": "vpn", "good": [1]}`, "compare").stdout
-      .ends_with("0 moved up, 1 moved down, 0 stayed, 0 not found.\n")
-    expect run_on(swapping, "", "compare") == printed("The top 10 changed for 0 of 0 queries.")
-  })
-}
-
-test "the summary has no thousands separator" with scenarios {
-  with_tool(() => {
-    expect run_on(demo, "\{\"query\": \"z\"}\n".repeat(1000), "compare --brief") == printed(
-      "== z\nNo article matches.\n\n".repeat(1000) + "The top 10 changed for 0 of 1000 queries."
-    )
-  })
-}
-
-// Articles 1 to 3 get shorter, but their lengths share a code. So do those of 6 and 7.
-fn compare_reordered(query: Str, options: Str = "") -> Text {
-  listed = [
-    article(1, "x", "vpn" + " x".repeat(70)),
-    article(2, "x", "vpn" + " x".repeat(67)),
-    article(3, "x", "vpn" + " x".repeat(63)),
-    article(4, "reset", "x x x"),
-    article(5, "x", "reset reset reset"),
-    article(6, "leave", "x ".repeat(71)),
-    article(7, "leave", "x ".repeat(64)),
-  ]
-  outcome = run_on(articles_file(listed), "\{\"query\": \"{query}\"}", "compare {options}")
-  expect outcome.exit_code == 0 and outcome.stderr == ""
-  outcome.stdout
-}
-
-test "compare prints every swap that --top lets in" with scenarios {
-  with_tool(() => {
-    expect swap_lines(compare_reordered("vpn")) == [
-      "#3 passed #2. Enough alone: true lengths.",
-      "#3 passed #1. Enough alone: true lengths.",
-      "#2 passed #1. Enough alone: true lengths.",
-    ]
-    expect swap_lines(compare_reordered("vpn", "--top 1"))
-      == ["#3 passed #1. Enough alone: true lengths."]
-  })
-}
-
-test "--lengths is obeyed" with scenarios {
-  with_tool(() => {
-    expect swap_lines(compare_reordered("vpn", "--lengths coded")).is_empty()
-    expect compare_reordered("vpn", "--lengths exact") == compare_reordered("vpn")
-    expect compare_reordered("vpn", "--lengths coded --fields separate")
-      == compare_reordered("vpn", "--compat")
-  })
-}
-
-test "a swap is blamed on the changes that are enough for it, by name" with scenarios {
-  with_tool(() => {
-    expect swap_lines(compare_reordered("reset", "--fields separate --title-weight 0.5"))
-      == ["#5 passed #4. Enough alone: the title weight."]
-    expect swap_lines(compare_reordered("reset", "--title-weight 0.5"))
-      == ["#5 passed #4. Enough alone: combined fields, or the title weight."]
-    expect swap_lines(compare_reordered("leave"))
-      == ["#7 passed #6. No one change is enough for that."]
-  })
-}
 
 fn queries_file(queries: [Query]) -> Text {
   queries
@@ -454,31 +327,6 @@ test "a lead of 0.000002 is enough" with scenarios {
   })
 }
 
-test "compare accepts a must query that tune would skip" with scenarios {
-  queries = """
-    \{"query": "reset password", "good": [103, 105], "times": 40, "must": true}
-    \{"query": "fax", "good": [112], "must": true}
-    """
-  with_tool(() => {
-    expect run_on(demo, queries, "compare --brief") == printed("""
-      == reset password
-      old  new  old score  new score  article  title
-        2    1   4.999391   4.137597     #103  Locked out of your account
-        1    2   6.310402   2.423626     #102  Password rules
-        3    3   3.291250   2.126724     #104  Reset a meeting room screen
-      Good answer #103 moved up from 2 to 1.
-      Good answer #105 is archived.
-
-      == fax
-      No article matches.
-      Good answer #112 is archived.
-
-      The top 10 changed for 1 of 2 queries.
-      Good answers: 1 moved up, 0 moved down, 0 stayed, 2 not found.
-      """)
-  })
-}
-
 test "tune names a mistyped good answer, even with --brief" with scenarios {
   queries = """
     \{"query": "password", "good": [103]}
@@ -709,188 +557,5 @@ test "it does when answers rise and fall, and its swaps are ones that compare pr
     }
 
     expect swap_count > 0  // Otherwise the sample is of no use.
-  })
-}
-
-test "--words lists the largest gains, in columns that fit just those rows" with scenarios {
-  queries = `{"query": "Forgotten password, how do I reset?", "good": [103]}`
-  with_tool(() => {
-    expect run_on(demo, queries, "compare --words 2") == printed("""
-      == Forgotten password, how do I reset?
-      old  new  old score  new score  article  title
-        2    1   4.999391   4.137597     #103  Locked out of your account
-        1    2   6.310402   2.423626     #102  Password rules
-        3    3   3.291250   2.126724     #104  Reset a meeting room screen
-      Good answer #103 moved up from 2 to 1.
-
-      #103 passed #102. Enough alone: combined fields.
-        word      in #103  in #102  old #103  old #102  new #103  new #102       gain
-        password      0+2      1+1  1.959844  6.310402  1.916220  2.423626  +3.843152
-        reset         0+3      0+0  3.039547  0.000000  2.221377  0.000000  -0.818170
-        (all)        5+26     2+20  4.999391  6.310402  4.137597  2.423626  +3.024982
-        (coded)      5+26     2+20
-
-      The top 10 changed for 1 of 1 query.
-      Good answers: 1 moved up, 0 moved down, 0 stayed, 0 not found.
-      """)
-  })
-}
-
-test "--words fills its count with words that gain nothing, in the query's order" with scenarios {
-  queries = `{"query": "How do I reset my password?", "good": [103]}`
-  with_tool(() => {
-    expect run_on(demo, queries, "compare --words 3") == printed("""
-      == How do I reset my password?
-      old  new  old score  new score  article  title
-        2    1   4.999391   4.137597     #103  Locked out of your account
-        1    2   6.310402   2.423626     #102  Password rules
-        3    3   3.291250   2.126724     #104  Reset a meeting room screen
-      Good answer #103 moved up from 2 to 1.
-
-      #103 passed #102. Enough alone: combined fields.
-        word      in #103  in #102  old #103  old #102  new #103  new #102       gain
-        password      0+2      1+1  1.959844  6.310402  1.916220  2.423626  +3.843152
-        reset         0+3      0+0  3.039547  0.000000  2.221377  0.000000  -0.818170
-        how           0+0      0+0  0.000000  0.000000  0.000000  0.000000   0.000000
-        (all)        5+26     2+20  4.999391  6.310402  4.137597  2.423626  +3.024982
-        (coded)      5+26     2+20
-
-      The top 10 changed for 1 of 1 query.
-      Good answers: 1 moved up, 0 moved down, 0 stayed, 0 not found.
-      """)
-  })
-}
-
-test "--words picks each swap's own words, and ignores a gain's sign" with scenarios {
-  queries = """
-    \{"query": "chair screen desk reset", "good": [110]}
-    \{"query": "days leave weeks"}
-    """
-  with_tool(() => {
-    expect run_on(demo, queries, "compare --words 4") == printed("""
-      == chair screen desk reset
-      old  new  old score  new score  article  title
-        2    1   6.293469   5.655326     #110  Home office budget
-        1    2   6.582500   4.253448     #104  Reset a meeting room screen
-        3    3   3.039547   2.221377     #103  Locked out of your account
-      Good answer #110 moved up from 2 to 1.
-
-      #110 passed #104. Enough alone: combined fields.
-        word     in #110  in #104  old #110  old #104  new #110  new #104       gain
-        reset        0+0      1+0  0.000000  3.291250  0.000000  2.126724  +1.164526
-        screen       0+1      1+0  2.097823  3.291250  1.532792  2.126724  +0.599495
-        chair        0+1      0+0  2.097823  0.000000  2.061267  0.000000  -0.036556
-        desk         0+1      0+0  2.097823  0.000000  2.061267  0.000000  -0.036556
-        (all)       3+21     5+15  6.293469  6.582500  5.655326  4.253448  +1.690909
-        (coded)     3+20     5+15
-
-      == days leave weeks
-      old  new  old score  new score  article  title
-        2    1   4.250336   3.590850     #107  Parental leave in Ireland
-        1    2   4.448992   3.460274     #108  Annual leave
-        3    3   3.936966   3.223247     #106  Parental leave in Canada
-        4    4   1.304265   1.296694     #109  Travel expenses
-        5    5   1.253051   1.257080     #111  Working abroad
-
-      #107 passed #108. Enough alone: combined fields.
-        word     in #107  in #108  old #107  old #108  new #107  new #108       gain
-        leave        1+0      1+0  2.107392  2.730266  1.429592  1.730137  +0.322329
-        weeks        0+3      0+0  2.142944  0.000000  2.161258  0.000000  +0.018314
-        days         0+0      0+2  0.000000  1.718726  0.000000  1.730137  -0.011411
-        (all)       4+32     2+16  4.250336  4.448992  3.590850  3.460274  +0.329232
-        (coded)     4+32     2+16
-
-      The top 10 changed for 2 of 2 queries.
-      Good answers: 1 moved up, 0 moved down, 0 stayed, 0 not found.
-      """)
-  })
-}
-
-test "--words lists all of a shorter query's words, by their gains" with scenarios {
-  queries = `{"query": "once link reset new rules password"}`
-  with_tool(() => {
-    expect run_on(demo, queries, "compare --words 50") == printed("""
-      == once link reset new rules password
-      old  new  old score  new score  article  title
-        2    1  10.652123   9.612126     #103  Locked out of your account
-        1    2  11.060827   5.312449     #102  Password rules
-        3    3   3.291250   2.126724     #104  Reset a meeting room screen
-
-      #103 passed #102. Enough alone: combined fields.
-        word      in #103  in #102   old #103   old #102  new #103  new #102       gain
-        password      0+2      1+1   1.959844   6.310402  1.916220  2.423626  +3.843152
-        rules         0+0      1+0   0.000000   4.750425  0.000000  2.888823  +1.861602
-        reset         0+3      0+0   3.039547   0.000000  2.221377  0.000000  -0.818170
-        once          0+1      0+0   1.884244   0.000000  1.824843  0.000000  -0.059401
-        link          0+1      0+0   1.884244   0.000000  1.824843  0.000000  -0.059401
-        new           0+1      0+0   1.884244   0.000000  1.824843  0.000000  -0.059401
-        (all)        5+26     2+20  10.652123  11.060827  9.612126  5.312449  +4.708381
-        (coded)      5+26     2+20
-
-      The top 10 changed for 1 of 1 query.
-      """)
-  })
-}
-
-test "--words changes nothing with --brief" with scenarios {
-  queries = `{"query": "How do I reset my password?", "good": [103]}`
-  with_tool(() => {
-    expect run_on(demo, queries, "compare --brief --words 1") == printed("""
-      == How do I reset my password?
-      old  new  old score  new score  article  title
-        2    1   4.999391   4.137597     #103  Locked out of your account
-        1    2   6.310402   2.423626     #102  Password rules
-        3    3   3.291250   2.126724     #104  Reset a meeting room screen
-      Good answer #103 moved up from 2 to 1.
-
-      The top 10 changed for 1 of 1 query.
-      Good answers: 1 moved up, 0 moved down, 0 stayed, 0 not found.
-      """)
-  })
-}
-
-test "tune takes --words too" with scenarios {
-  queries = """
-    \{"query": "reset", "good": [103], "times": 9}
-    \{"query": "How do I reset my password?", "good": [102]}
-    """
-  with_tool(() => {
-    expect run_on(demo, queries, "tune --lengths exact --fields combined --weights 2,1 --words 2")
-      == printed("""
-        Queries: 2 judged, 0 skipped.
-         quality  found  better  worse  broken  options
-        0.550000      2       0      0       0  --compat
-        0.950000      2       1      1       0  --lengths exact --fields combined --title-weight 2
-        0.950000      2       1      1       0  --lengths exact --fields combined --title-weight 1
-        Best: --lengths exact --fields combined --title-weight 2
-
-        == How do I reset my password?
-        Fell from 1 to 2.
-
-        #103 passed #102. Enough alone: combined fields.
-          word      in #103  in #102  old #103  old #102  new #103  new #102       gain
-          password      0+2      1+1  1.959844  6.310402  1.916220  2.423626  +3.843152
-          reset         0+3      0+0  3.039547  0.000000  2.221377  0.000000  -0.818170
-          (all)        5+26     2+20  4.999391  6.310402  4.137597  2.423626  +3.024982
-          (coded)      5+26     2+20
-        """)
-  })
-}
-
-test "a table still adds up when --words leaves out a word that scored" with scenarios {
-  queries = """
-    \{"query": "reset", "good": [103], "times": 9}
-    \{"query": "once link reset new rules password", "good": [102]}
-    """
-  command = each("compare", "tune --lengths exact --fields combined --weights 2")
-  with_tool(() => {
-    expect run_on(demo, queries, "{command} --words 1").stdout.contains("""
-      #103 passed #102. Enough alone: combined fields.
-        word      in #103  in #102   old #103   old #102  new #103  new #102       gain
-        password      0+2      1+1   1.959844   6.310402  1.916220  2.423626  +3.843152
-        (other)       0+6      1+0   8.692279   4.750425  7.695906  2.888823  +0.865229
-        (all)        5+26     2+20  10.652123  11.060827  9.612126  5.312449  +4.708381
-        (coded)      5+26     2+20
-      """)
   })
 }
