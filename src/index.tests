@@ -28,7 +28,7 @@ test "the compatibility settings give the old order and scores" (
   expect_old_ranking(articles_of(drafts), queries.map(query => text_of(query)) + ["vpn the pad"])
 }
 
-test "they do at every length up to 1,100 words" {
+test "the compatibility settings give the old ranking at every length up to 1,100 words" {
   articles = List.filled_by(1100, size => {
     article(size * 7 % 1100, "vpn" + " x".repeat(size % 50), "vpn" + " x".repeat(size))
   })

@@ -19,7 +19,7 @@ test "combined fields are weighted before BM25 is applied" {
   expect Settings {}.word_score(counts(1, 3), counts(8, 2000), rare, averages) == 2.323944
 }
 
-test "separate fields are weighted after it" {
+test "separate fields are weighted after BM25 is applied" {
   // The title gives 2 * 3, and the body 2 * 3 * 2.2 / (3 + 1.2 * (0.25 + 0.75 * 960 / 1000)).
   expect compatible.word_score(counts(1, 3), counts(4, 1023), rare, averages) == 9.170029
 }
