@@ -28,6 +28,17 @@ test "a mistake in the articles is reported with its line" with scenarios {
   })
 }
 
+test "a live article can't have an archived one's number" with scenarios {
+  articles = """
+    \{"number": 1, "title": "VPN", "body": "Old.", "archived": true}
+
+    \{"number": 1, "title": "VPN", "body": "New.", "archived": false}
+    """
+  with_tool(() => {
+    expect search_in(articles, "vpn") == refused("articles:3: there's already an article 1")
+  })
+}
+
 test "an article that isn't plainly live or archived is refused" with scenarios {
   with_tool(() => {
     for (unclear, problem) in [
@@ -104,6 +115,18 @@ test "a saved query with an unknown field is refused" with scenarios {
   with_tool(() => {
     expect run_on(swapping, `{"query": "vpn", "god": [1]}`, "compare")
       == refused("queries:1: god isn't allowed here. Did you mean good?")
+  })
+}
+
+test "compare prints nothing if a later query is wrong, and names its line" with scenarios {
+  queries = """
+    \{"query": "vpn"}
+
+    \{"query": "leave", "god": [108]}
+    """
+  with_tool(() => {
+    expect run_on(demo, queries, "compare")
+      == refused("queries:3: god isn't allowed here. Did you mean good?")
   })
 }
 

@@ -80,6 +80,72 @@ test "a swap is blamed on the changes that are enough for it, by name" with scen
   })
 }
 
+test "compare reports each query in turn: its moves, its good answers and then its swaps"
+    with scenarios {
+  listed = [
+    article(1, "Guide", "vpn" + " x".repeat(70)),
+    article(2, "Guide", "vpn" + " x".repeat(67)),
+    article(3, "Guide", "vpn" + " x".repeat(63)),
+    article(4, "Reset", "x x x"),
+    article(5, "Guide", "reset reset reset"),
+    article(6, "Leave", "x ".repeat(71)),
+    article(7, "Leave", "x ".repeat(64)),
+    archived(8, "Old VPN", "vpn"),
+  ]
+  queries = """
+    \{"query": "vpn abroad", "good": [1, 2, 3, 1, 4, 8, 99]}
+    \{"query": "reset"}
+    \{"query": "leave"}
+    """
+  command = "compare --title-weight 0.5 --top 1"
+  with_tool(() => {
+    expect run_on(articles_file(listed), queries, command) == printed("""
+      == vpn abroad
+      old  new  old score  new score  article  title
+        3    1   0.735689   0.736506       #3  Guide
+        1    3   0.735689   0.700505       #1  Guide
+      Good answer #1 moved down from 1 to 3.
+      Good answer #2 stayed at 2.
+      Good answer #3 moved up from 3 to 1.
+      Good answer #4 has none of the words.
+      Good answer #8 is archived.
+      Good answer #99 isn't among the articles.
+
+      #3 passed #1. Enough alone: true lengths.
+        word     in #3  in #1    old #3    old #1    new #3    new #1       gain
+        vpn        0+1    0+1  0.735689  0.735689  0.736506  0.700505  +0.036001
+        abroad     0+0    0+0  0.000000  0.000000  0.000000  0.000000   0.000000
+        (all)     1+64   1+71  0.735689  0.735689  0.736506  0.700505  +0.036001
+        (coded)   1+64   1+64
+
+      == reset
+      old  new  old score  new score  article  title
+        2    1   3.293125   2.282415       #5  Guide
+        1    2   3.347953   1.481801       #4  Reset
+
+      #5 passed #4. Enough alone: combined fields, or the title weight.
+        word     in #5  in #4    old #5    old #4    new #5    new #4       gain
+        reset      0+3    1+0  3.293125  3.347953  2.282415  1.481801  +0.855442
+        (all)      1+3    1+3  3.293125  3.347953  2.282415  1.481801  +0.855442
+        (coded)    1+3    1+3
+
+      == leave
+      old  new  old score  new score  article  title
+        2    1   2.326302   0.649689       #7  Leave
+        1    2   2.326302   0.610357       #6  Leave
+
+      #7 passed #6. No one change is enough for that.
+        word     in #7  in #6    old #7    old #6    new #7    new #6       gain
+        leave      1+0    1+0  2.326302  2.326302  0.649689  0.610357  +0.039332
+        (all)     1+64   1+71  2.326302  2.326302  0.649689  0.610357  +0.039332
+        (coded)   1+64   1+64
+
+      The top 1 changed for 3 of 3 queries.
+      Good answers: 1 moved up, 1 moved down, 1 stayed, 3 not found.
+      """)
+  })
+}
+
 test "compare says what became of each good answer, once" with scenarios {
   queries = """
     \{"query": "vpn", "good": [2, 1, 2, 3, 4, 99]}

@@ -185,3 +185,55 @@ test "a table still adds up when --words leaves out a word that scored" with sce
       """)
   })
 }
+
+test "compare totals the words that --words leaves out, after the listed ones" with scenarios {
+  queries = `{"query": "chair screen desk reset", "good": [104]}`
+  with_tool(() => {
+    expect run_on(demo, queries, "compare --words 2") == printed("""
+      == chair screen desk reset
+      old  new  old score  new score  article  title
+        2    1   6.293469   5.655326     #110  Home office budget
+        1    2   6.582500   4.253448     #104  Reset a meeting room screen
+        3    3   3.039547   2.221377     #103  Locked out of your account
+      Good answer #104 moved down from 1 to 2.
+
+      #110 passed #104. Enough alone: combined fields.
+        word     in #110  in #104  old #110  old #104  new #110  new #104       gain
+        reset        0+0      1+0  0.000000  3.291250  0.000000  2.126724  +1.164526
+        screen       0+1      1+0  2.097823  3.291250  1.532792  2.126724  +0.599495
+        (other)      0+2      0+0  4.195646  0.000000  4.122534  0.000000  -0.073112
+        (all)       3+21     5+15  6.293469  6.582500  5.655326  4.253448  +1.690909
+        (coded)     3+20     5+15
+
+      The top 10 changed for 1 of 1 query.
+      Good answers: 0 moved up, 1 moved down, 0 stayed, 0 not found.
+      """)
+  })
+}
+
+test "tune totals the words that --words leaves out, from both articles" with scenarios {
+  queries = """
+    \{"query": "reset", "good": [103], "times": 9}
+    \{"query": "days leave weeks", "good": [108]}
+    """
+  command = "tune --lengths exact --fields combined --weights 2 --words 1"
+  with_tool(() => {
+    expect run_on(demo, queries, command) == printed("""
+      Queries: 2 judged, 0 skipped.
+       quality  found  better  worse  broken  options
+      0.550000      2       0      0       0  --compat
+      0.950000      2       1      1       0  --lengths exact --fields combined --title-weight 2
+      Best: --lengths exact --fields combined --title-weight 2
+
+      == days leave weeks
+      Fell from 1 to 2.
+
+      #107 passed #108. Enough alone: combined fields.
+        word     in #107  in #108  old #107  old #108  new #107  new #108       gain
+        leave        1+0      1+0  2.107392  2.730266  1.429592  1.730137  +0.322329
+        (other)      0+3      0+2  2.142944  1.718726  2.161258  1.730137  +0.006903
+        (all)       4+32     2+16  4.250336  4.448992  3.590850  3.460274  +0.329232
+        (coded)     4+32     2+16
+      """)
+  })
+}
