@@ -1,6 +1,6 @@
 // Compares the old ranking of a query with the new one.
 import ./catalog { Number }
-import ./index { Disagreement, Index, is_listed, looked_up }
+import ./index { Checked, Index, is_listed, looked_up }
 import ./ranking { Found, Hit }
 import ./scoring { Score, Settings, compatible }
 
@@ -48,18 +48,13 @@ pub fn Comparison.of(index: Index, query: Str, settings: Settings) -> Comparison
   }
 
   // The old places are the old module's own, and the compatibility settings gave just the same.
+  claim fails == (Index.checked_find failed _)
   claim if succeeds {
-    any Index.old_hits(_, asked) returned hits {
+    any Index.checked_find(_, asked) returned checked {
       asked == query
-        and hits == result.found.rank(compatible)
-        and hits.size == result.moves.size
-        and every move in result.moves { is_at(hits, move.number, move.before) }
-    }
-  }
-
-  claim if fails {
-    any Index.find(_, _) returned found {
-      any Index.old_hits(_, _) returned hits { found.rank(compatible) != hits }
+        and checked.old_hits == result.found.rank(compatible)
+        and checked.old_hits.size == result.moves.size
+        and every move in result.moves { is_at(checked.old_hits, move.number, move.before) }
     }
   }
 
@@ -74,11 +69,8 @@ pub fn Comparison.of(index: Index, query: Str, settings: Settings) -> Comparison
     }
   }
 
-  found = index.find(query)
-  old_hits = index.old_hits(query)
-
   // Old scores are explained with the compatibility settings, which is only honest if they agree.
-  if found.rank(compatible) != old_hits { fail Disagreement { query } }
+  Checked { found, old_hits } = take index.checked_find(query)
   new_hits = found.rank(settings)
   all_moves = moves(old_hits, new_hits)
   prove every position, hit in new_hits { all_moves[position].number == hit.number }

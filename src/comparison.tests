@@ -1,3 +1,4 @@
+import ./index { Disagreement }
 import ./old_search { OldHit, OldIndex, OldSearch }
 import ./samples { Draft, Word, article, articles_of, index_of, text_of }
 

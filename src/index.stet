@@ -142,6 +142,27 @@ fn Index.matches(self, take uses: List<List<Use>>) -> List<Match> {
 // The compatibility settings didn't give the old module's ranking.
 pub data Disagreement { query: Text }
 
+// What was found for a query, with the old module's own ranking of it.
+pub data Checked { found: Found, old_hits: List<Hit> }
+
+// Finds the articles as `find` does, but fails unless the compatibility settings give them exactly
+// the old module's order and scores. Whatever shows or judges an old rank has to start here.
+pub fn Index.checked_find(self, query: Str) -> Checked {
+  claim any Index.find(_, asked) returned found {
+    any Index.old_hits(_, also_asked) returned hits {
+      asked == query
+        and also_asked == query
+        and fails == (found.rank(compatible) != hits)
+        and if succeeds { identical(result.found, found) and result.old_hits == hits }
+    }
+  }
+
+  found = @find(query)
+  old_hits = @old_hits(query)
+  if found.rank(compatible) != old_hits { fail Disagreement { query } }
+  Checked { found, old_hits }
+}
+
 pub fn Index.search(self, query: Str, settings: Settings) -> List<Hit> {
   claim if succeeds { is_ranked(result) }
   claim if succeeds {
@@ -163,20 +184,17 @@ pub fn Index.search(self, query: Str, settings: Settings) -> List<Hit> {
   }
 
   // The compatibility settings never give any ranking but the old module's.
+  claim fails == (Index.checked_find failed _)
   claim if succeeds and settings == compatible {
-    any Index.old_hits(_, asked) returned hits { asked == query and result == hits }
+    any Index.checked_find(_, asked) returned checked {
+      asked == query and result == checked.old_hits
+    }
   }
 
-  claim if fails {
-    settings == compatible
-      and any Index.find(_, _) returned found {
-        any Index.old_hits(_, _) returned hits { found.rank(settings) != hits }
-      }
-  }
+  // Other settings don't pay for that check.
+  claim if settings != compatible { Index.checked_find never called }
 
-  ranked = @find(query).rank(settings)
-  if settings == compatible and ranked != @old_hits(query) { fail Disagreement { query } }
-  ranked
+  if settings == compatible { @checked_find(query).old_hits } else { @find(query).rank(settings) }
 }
 
 // The old module was asked about each of the query's words, and about no other.

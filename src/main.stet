@@ -208,7 +208,7 @@ fn report_error(exit_code: u8, message: Str) -> u8 {
 
 fn main() -> u8 {
   // A disagreement with the old module never goes unnoticed.
-  claim if Index.search failed _ or Comparison.of failed _ or Tuning.of failed _ { result == 1 }
+  claim if Index.checked_find failed _ { result == 1 }
 
   options = cli.read<Options>("truelengths") catch e { return cli.report(e) }
   run(options) catch e {

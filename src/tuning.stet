@@ -1,8 +1,8 @@
 // Tries many settings on the saved queries, and chooses the best.
-import ./index { Disagreement, Index }
+import ./index { Index }
 import ./input { SavedQuery }
 import ./judging { Outcome, Tally, beats_unrounded, has_fallen, is_tally }
-import ./ranking { Found, Rank }
+import ./ranking { Rank }
 import ./scoring { Fields, Lengths, Settings, TitleWeight, compatible }
 
 pub const usual_weights: List<TitleWeight> = [2.0, 1.0, 4.0, 0.5, 8.0]
@@ -97,18 +97,18 @@ spec fn is_row(row: Row, judged: [SavedQuery], old_row: Row, top: Int) -> Bool {
 pub fn Tuning.of(index: Index, judged: [SavedQuery], tried: [Settings], top: Int) -> Tuning {
   require not judged.is_empty() and not tried.is_empty()
 
-  claim fails == (checked_find failed _)
+  claim fails == (Index.checked_find failed _)
   claim if succeeds { result.judged == judged and result.top == top }
   claim if succeeds { is_permutation(result.rows.map(row => row.settings), tried) }
 
   // Each row is judged by the ranking that a search with its settings returns.
   claim if succeeds {
     every at, saved in judged {
-      any checked_find(_, asked) returned found {
+      any Index.checked_find(_, asked) returned checked {
         asked == saved.query
-          and found.has_best_rank(compatible, saved.good, result.old_row.outcomes[at].after)
+          and checked.found.has_best_rank(compatible, saved.good, result.old_row.outcomes[at].after)
           and every row in result.rows {
-            found.has_best_rank(row.settings, saved.good, row.outcomes[at].after)
+            checked.found.has_best_rank(row.settings, saved.good, row.outcomes[at].after)
           }
       }
     }
@@ -119,17 +119,17 @@ pub fn Tuning.of(index: Index, judged: [SavedQuery], tried: [Settings], top: Int
   for done, saved in judged {
     invariant ranks.size == done
     invariant every at, own in ranks {
-      any checked_find(_, asked) returned found {
+      any Index.checked_find(_, asked) returned checked {
         asked == judged[at].query
           and own.size == all_settings.size
           and every column, settings in all_settings {
-            found.has_best_rank(settings, judged[at].good, own[column])
+            checked.found.has_best_rank(settings, judged[at].good, own[column])
           }
       }
     }
 
     // A query is looked up and checked just once, however many settings there are.
-    found = checked_find(index, saved.query)
+    found = index.checked_find(saved.query).found
     ranks.push(found.best_ranks(saved.good, all_settings))
   }
 
@@ -150,22 +150,6 @@ pub fn Tuning.of(index: Index, judged: [SavedQuery], tried: [Settings], top: Int
   old_row = rows.remove(0)
   rows.sort_with((first, second) => first.tally.is_before(second.tally))
   Tuning { judged, top, old_row, rows }
-}
-
-fn checked_find(index: Index, query: Str) -> Found {
-  claim if succeeds {
-    any Index.find(_, asked) returned found { asked == query and identical(result, found) }
-  }
-
-  claim any Index.find(_, _) returned found {
-    any Index.old_hits(_, asked) returned hits {
-      asked == query and fails == (found.rank(compatible) != hits)
-    }
-  }
-
-  found = index.find(query)
-  if found.rank(compatible) != index.old_hits(query) { fail Disagreement { query } }
-  found
 }
 
 // Returns none if the old search should stay.

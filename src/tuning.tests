@@ -1,3 +1,4 @@
+import ./index { Disagreement }
 import ./old_search { OldIndex, OldSearch }
 import ./samples { article, index_of }
 
