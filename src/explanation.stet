@@ -1,7 +1,18 @@
 // Explains a swap: what each word gave the two articles, and which change to the scoring did it.
+import ./comparison { Swap }
 import ./old_search { Counts }
-import ./ranking { Found, Match, Use }
+import ./ranking { Found, Match, Term, Use }
 import ./scoring { Score, Settings, compatible }
+
+// All that a report says about one swap.
+pub data Explanation {
+  swap: Swap,
+  causes: List<Change>,
+  terms: [Term],  // The query's words, which the breakdown's rows refer to.
+  breakdown: Breakdown,
+  // The articles' true lengths, and the scores that they were ranked by. It isn't a sum of rows.
+  whole: Effect,
+}
 
 // What one word of the query adds to one article's old and new scores.
 pub data Share { counts: Counts, before: Score, after: Score }

@@ -9,6 +9,7 @@ import io
 import system
 import ./answers { Verdict }
 import ./comparison { Comparison }
+import ./explainer { Explainer }
 import ./explanation { WordLimit }
 import ./index { Disagreement, Index }
 import ./input { BadInput }
@@ -118,7 +119,8 @@ fn compare(articles: cli.File, queries: cli.File, options: Options, own: Compare
   // The table and the swaps are for the results that were asked for.
   claim before Comparison.of(_, _, settings) { settings == options.settings() }
   claim before report.moves(_, _, top) { top == options.top }
-  claim before report.each_swap(_, top, limit, _) { top == options.top and limit == own.words }
+  claim before Explainer.each_swap(_, top, _) { top == options.top }
+  claim before Explainer.new(_, limit) { limit == own.words }
 
   saved_queries = input.read_queries(queries)
   index = Index.new(input.read_catalog(articles))
@@ -136,7 +138,7 @@ fn compare(articles: cli.File, queries: cli.File, options: Options, own: Compare
       }
 
       if not own.brief {
-        report.each_swap(compared, options.top, own.words, text => add(text))
+        Explainer.new(compared, own.words).each_swap(options.top, text => add(text))
       }
 
       add("\n")
@@ -166,7 +168,7 @@ fn tune(articles: cli.File, queries: cli.File, options: Options, own: TuneOption
       and identical(known, catalog)
   }
 
-  claim before report.one_swap(_, _, limit) { limit == own.words }
+  claim before Explainer.new(_, limit) { limit == own.words }
 
   saved_queries = input.read_queries(queries)
   catalog = input.read_catalog(articles)
@@ -184,7 +186,8 @@ fn tune(articles: cli.File, queries: cli.File, options: Options, own: TuneOption
 
     // Searching again takes less memory than keeping every query's matches.
     compared = Comparison.of(index, saved.query, shown.settings)
-    text.add(report.one_swap(compared, compared.swap_behind_fall(saved.good), own.words))
+    explainer = Explainer.new(compared, own.words)
+    text.add(report.swap(explainer.explain(compared.swap_behind_fall(saved.good))))
   }
 
   io.write_stdout(text)

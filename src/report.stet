@@ -3,11 +3,11 @@ import printf
 import unicode
 import ./answers { Verdict }
 import ./catalog { Catalog, Number }
-import ./comparison { Comparison, Move, Swap, SwapFinder, is_noticed }
-import ./explanation { Breakdown, Change, Effect, Share, WordLimit }
+import ./comparison { Comparison, Swap }
+import ./explanation { Change, Effect, Explanation }
 import ./judging { Outcome, Tally }
 import ./old_search { Counts }
-import ./ranking { Hit, Match }
+import ./ranking { Hit }
 import ./scoring { Settings }
 import ./tuning { Tuning }
 import ./warnings { Warning }
@@ -106,112 +106,10 @@ pub fn options_text(settings: Settings) -> Text {
     + " --title-weight {settings.title_weight}"
 }
 
-// Passes on one swap's explanation at a time, since a large `top` can give very many.
-pub fn each_swap<E>(compared: Comparison, top: Int, word_limit: WordLimit?, add: fn(Text) fails E) {
-  // It explains each swap once, and nothing else.
-  claim before word_table(_, swap, riser, faller, _) {
-    compared.moves.has(swap.riser)
-      and compared.moves.has(swap.faller)
-      and is_noticed(swap.riser, swap.faller, top)
-      and not is_explained(swap)
-      and riser.number == swap.riser.number
-      and faller.number == swap.faller.number
-  }
-
-  claim if succeeds { are_explained(compared.moves, top, top) }
-
-  // Causes and shares come from the comparison's own counts and settings.
-  claim before explanation.causes(found, riser, faller, settings) {
-    identical(found, compared.found)
-      and identical(settings, compared.settings)
-      and has_swap(compared.moves, riser.number, faller.number, top)
-  }
-
-  claim before explanation.shares(found, _, settings) {
-    identical(found, compared.found) and identical(settings, compared.settings)
-  }
-
-  claim before Breakdown.of(_, _, limit) { limit == word_limit }
-
-  matches = compared.found.matches
-  var positions = Map<Int, Size>()
-  for position, article in matches {
-    invariant every number, at in positions { at < position and matches[at].number == number }
-
-    positions[article.number] = position
-  }
-
-  var finder = SwapFinder.new(compared.moves, top)
-  while finder.next_swaps() is some(swaps) {
-    invariant finder.moves == compared.moves and finder.top == top
-    invariant every word_table(_, shown, _, _, _) returned _ {
-      shown.riser.after.rank <= finder.done
-    }
-
-    invariant are_explained(compared.moves, finder.done, top)
-
-    for at, swap in swaps {
-      invariant every word_table(_, shown, _, _, _) returned _ {
-        shown.riser.after.rank < finder.done or swaps[..at].has(shown)
-      }
-
-      invariant are_explained(compared.moves, finder.done - 1, top)
-      invariant every earlier in swaps[..at] { is_explained(earlier) }
-
-      riser = matches[positions.get(swap.riser.number) else panic("a ranked article matched")]
-      faller = matches[positions.get(swap.faller.number) else panic("a ranked article matched")]
-      add(swap_text(compared, swap, riser, faller, word_limit))
-    }
-  }
-}
-
-// Explains one of the comparison's swaps, just as `each_swap` would.
-pub fn one_swap(compared: Comparison, swap: Swap, word_limit: WordLimit?) -> Text {
-  claim before Breakdown.of(_, _, limit) { limit == word_limit }
-
-  matches = compared.found.matches
-  riser = matches.first_where(article => article.number == swap.riser.number)
-    else panic("a ranked article matched")
-  faller = matches.first_where(article => article.number == swap.faller.number)
-    else panic("a ranked article matched")
-  swap_text(compared, swap, riser, faller, word_limit)
-}
-
-fn swap_text(
-  compared: Comparison,
-  swap: Swap,
-  riser: Match,
-  faller: Match,
-  word_limit: WordLimit?,
-) -> Text {
-  causes = explanation.causes(compared.found, riser, faller, compared.settings)
-  "\n#{riser.number} passed #{faller.number}. {cause_sentence(causes)}\n"
-    + indented(word_table(compared, swap, riser, faller, word_limit))
-}
-
-spec fn has_swap(all_moves: [Move], riser_number: Int, faller_number: Int, top: Int) -> Bool {
-  any riser in all_moves {
-    any faller in all_moves {
-      riser.number == riser_number
-        and faller.number == faller_number
-        and is_noticed(riser, faller, top)
-    }
-  }
-}
-
-// Each swap whose riser has one of the first `count` ranks has had its table.
-spec fn are_explained(all_moves: [Move], count: Int, top: Int) -> Bool {
-  every riser in all_moves {
-    every faller in all_moves {
-      if riser.after.rank <= count and is_noticed(riser, faller, top) {
-        is_explained(Swap { riser, faller })
-      }
-    }
-  }
-}
-
-spec fn is_explained(swap: Swap) -> Bool {
-  any word_table(_, shown, _, _, _) returned _ { shown == swap }
+pub fn swap(explained: Explanation) -> Text {
+  Swap { riser, faller } = explained.swap
+  "\n#{riser.number} passed #{faller.number}. {cause_sentence(explained.causes)}\n"
+    + indented(word_table(explained))
 }
 
 fn cause_sentence(causes: [Change]) -> Text {
@@ -219,49 +117,18 @@ fn cause_sentence(causes: [Change]) -> Text {
   "Enough alone: {causes.map(cause => cause.description).join(", or ")}."
 }
 
-fn word_table(
-  compared: Comparison,
-  swap: Swap,
-  riser: Match,
-  faller: Match,
-  word_limit: WordLimit?,
-) -> Text {
-  claim before Breakdown.of(first, second, _) {
-    first == explanation.shares(compared.found, riser, compared.settings)
-      and second == explanation.shares(compared.found, faller, compared.settings)
-  }
-
-  up = "#{riser.number}"
-  down = "#{faller.number}"
+fn word_table(explained: Explanation) -> Text {
+  Explanation { terms, breakdown, whole, .. } = explained
+  up = "#{explained.swap.riser.number}"
+  down = "#{explained.swap.faller.number}"
   var rows: List<List<Text>> = [
     ["word", "in {up}", "in {down}", "old {up}", "old {down}", "new {up}", "new {down}", "gain"],
   ]
 
-  riser_shares = explanation.shares(compared.found, riser, compared.settings)
-  faller_shares = explanation.shares(compared.found, faller, compared.settings)
-  breakdown = Breakdown.of(riser_shares, faller_shares, word_limit)
-  for row in breakdown.listed {
-    rows.push(effect_row(compared.found.terms[row.term].word, row.effect))
-  }
-
+  for row in breakdown.listed { rows.push(effect_row(terms[row.term].word, row.effect)) }
   if breakdown.other is some(other) { rows.push(effect_row("(other)", other)) }
-
-  // These totals are the scores that the articles were ranked by, and not sums of the rows.
-  whole = Effect {
-    riser: Share {
-      counts: riser.lengths,
-      before: swap.riser.before.score,
-      after: swap.riser.after.score,
-    },
-    faller: Share {
-      counts: faller.lengths,
-      before: swap.faller.before.score,
-      after: swap.faller.after.score,
-    },
-  }
-
   rows.push(effect_row("(all)", whole))
-  rows.push(["(coded)", coded_text(riser.lengths), coded_text(faller.lengths)])
+  rows.push(["(coded)", coded_text(whole.riser.counts), coded_text(whole.faller.counts)])
   unicode.format_table(rows, [unicode.Align.left] + List.filled(7, unicode.Align.right))
 }
 
