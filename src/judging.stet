@@ -94,48 +94,13 @@ pub spec fn is_tally(tally: Tally, outcomes: [Outcome], top: Int) -> Bool {
 }
 
 // The points are rounded and then their mean is, so a quality can be 0.000001 too high, or nearly
-// that much too low. A smaller lead than this could be rounding alone.
+// that much too low. A smaller lead than this could be rounding alone. proofs/judging.stet shows
+// that this one can't.
 const least_lead: Points = 0.000002
 
 pub fn Tally.beats(self, other: Tally) -> Bool { @quality - other.quality >= least_lead }
 
-// The first outcomes have the higher mean of 1/place, with nothing rounded.
-pub spec fn beats_unrounded(first: [Outcome], second: [Outcome], top: Int) -> Bool {
-  is_above(exact_mean(first, top), exact_mean(second, top))
-}
-
-spec fn exact_mean(outcomes: [Outcome], top: Int) -> Fraction {
-  total = exact_total(outcomes, top)
-  Fraction { ..total, denominator: total.denominator * outcomes.sum(outcome => outcome.times) }
-}
-
-spec fn exact_total(outcomes: [Outcome], top: Int) -> Fraction {
-  last = outcomes.last() else return Fraction { numerator: 0, denominator: 1 }
-  plus(exact_total(outcomes[..outcomes.size - 1], top), exact_points(last, top))
-}
-
-spec fn exact_points(outcome: Outcome, top: Int) -> Fraction {
-  if outcome.after is some(rank) and rank <= top {
-    Fraction { numerator: outcome.times, denominator: rank }
-  } else {
-    Fraction { numerator: 0, denominator: 1 }
-  }
-}
-
-// A spec type's Ints can be any size.
-spec data Fraction { numerator: Int, denominator: Int }
-
-spec fn plus(first: Fraction, second: Fraction) -> Fraction {
-  Fraction {
-    numerator: first.numerator * second.denominator + second.numerator * first.denominator,
-    denominator: first.denominator * second.denominator,
-  }
-}
-
-spec fn is_above(first: Fraction, second: Fraction) -> Bool {
-  first.numerator * second.denominator > second.numerator * first.denominator
-}
-
+// The order of the candidates in the table.
 pub fn Tally.is_before(self, other: Tally) -> Bool {
   @quality > other.quality or (@quality == other.quality and @worse < other.worse)
 }

@@ -1,7 +1,7 @@
 // Tries many settings on the saved queries, and chooses the best.
 import ./index { Index }
 import ./input { SavedQuery }
-import ./judging { Outcome, Tally, beats_unrounded, has_fallen, is_tally }
+import ./judging { Outcome, Tally, beats_unrounded, has_fallen, has_lead, is_tally }
 import ./ranking { Rank }
 import ./scoring { Fields, Lengths, Settings, TitleWeight, compatible }
 
@@ -152,7 +152,8 @@ pub fn Tuning.of(index: Index, judged: [SavedQuery], tried: [Settings], top: Int
   Tuning { judged, top, old_row, rows }
 }
 
-// Returns none if the old search should stay.
+// The best is the first row that breaks no `must` query and beats the old search. It's none if the
+// old search should stay.
 pub fn Tuning.best(self) -> read Row? {
   // The best leads the old search by enough, and makes no `must` query worse.
   claim if result is some(best) { @qualifies(best) }
@@ -169,7 +170,7 @@ pub fn Tuning.best(self) -> read Row? {
 
   prove every row in @rows { (row.tally.broken == 0) == not @breaks_a_must(row) }
   prove every row in @rows {
-    if row.tally.quality.units >= @old_row.tally.quality.units + 2 {
+    if has_lead(row.tally, @old_row.tally) {
       beats_unrounded(row.outcomes, @old_row.outcomes, @top)
     }
   } by {
@@ -180,7 +181,7 @@ pub fn Tuning.best(self) -> read Row? {
 }
 
 spec fn Tuning.qualifies(self, row: Row) -> Bool {
-  row.tally.quality.units >= @old_row.tally.quality.units + 2 and not @breaks_a_must(row)
+  has_lead(row.tally, @old_row.tally) and not @breaks_a_must(row)
 }
 
 spec fn Tuning.breaks_a_must(self, row: Row) -> Bool {

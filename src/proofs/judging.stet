@@ -1,6 +1,51 @@
 // Why a lead of 0.000002 in quality can't come from rounding.
 part of judging
 
+// The lead that the claims ask of the best, in millionths. It's kept apart from `least_lead`, so
+// that a slip in that can't change them too.
+const claimed_lead = 2
+
+pub spec fn has_lead(first: Tally, second: Tally) -> Bool {
+  first.quality.units >= second.quality.units + claimed_lead
+}
+
+// The first outcomes have the higher mean of 1/place, with nothing rounded.
+pub spec fn beats_unrounded(first: [Outcome], second: [Outcome], top: Int) -> Bool {
+  is_above(exact_mean(first, top), exact_mean(second, top))
+}
+
+spec fn exact_mean(outcomes: [Outcome], top: Int) -> Fraction {
+  total = exact_total(outcomes, top)
+  Fraction { ..total, denominator: total.denominator * outcomes.sum(outcome => outcome.times) }
+}
+
+spec fn exact_total(outcomes: [Outcome], top: Int) -> Fraction {
+  last = outcomes.last() else return Fraction { numerator: 0, denominator: 1 }
+  plus(exact_total(outcomes[..outcomes.size - 1], top), exact_points(last, top))
+}
+
+spec fn exact_points(outcome: Outcome, top: Int) -> Fraction {
+  if outcome.after is some(rank) and rank <= top {
+    Fraction { numerator: outcome.times, denominator: rank }
+  } else {
+    Fraction { numerator: 0, denominator: 1 }
+  }
+}
+
+// A spec type's Ints can be any size.
+spec data Fraction { numerator: Int, denominator: Int }
+
+spec fn plus(first: Fraction, second: Fraction) -> Fraction {
+  Fraction {
+    numerator: first.numerator * second.denominator + second.numerator * first.denominator,
+    denominator: first.denominator * second.denominator,
+  }
+}
+
+spec fn is_above(first: Fraction, second: Fraction) -> Bool {
+  first.numerator * second.denominator > second.numerator * first.denominator
+}
+
 pub proof fn lead_survives_rounding(
   first: [Outcome],
   first_tally: Tally,
@@ -9,7 +54,7 @@ pub proof fn lead_survives_rounding(
   top: Int,
 ) {
   require is_tally(first_tally, first, top), is_tally(second_tally, second, top)
-  require first_tally.quality.units >= second_tally.quality.units + 2
+  require has_lead(first_tally, second_tally)
 
   claim beats_unrounded(first, second, top)
 
@@ -33,7 +78,8 @@ spec fn is_close(millionths: Int, mean: Fraction) -> Bool {
 }
 
 proof fn means_stay_apart(high: Fraction, high_rounded: Int, low: Fraction, low_rounded: Int) {
-  require is_close(high_rounded, high), is_close(low_rounded, low), high_rounded >= low_rounded + 2
+  require is_close(high_rounded, high), is_close(low_rounded, low)
+  require high_rounded >= low_rounded + claimed_lead
 
   claim is_above(high, low)
 }
