@@ -45,6 +45,14 @@ pub fn Found.rank(self, settings: Settings) -> List<Hit> {
 // A position in a ranking, counting from 1.
 pub type Rank = Int where it >= 1
 
+// Returns the rank of the first wanted article among the hits, or none if there isn't one.
+pub fn best_rank(hits: [Hit], wanted: [Number]) -> Rank? {
+  claim is_best_rank(result, hits, wanted)
+
+  numbers = Set.of(wanted)
+  1 + try hits.find_where(hit => numbers.has(hit.number))
+}
+
 // For each of the settings, returns the best rank among the wanted articles, or none if they don't
 // match. It only counts the articles that are ahead, which is much quicker than sorting them all.
 pub fn Found.best_ranks(self, wanted: [Number], all_settings: [Settings]) -> List<Rank?> {

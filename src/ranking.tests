@@ -10,6 +10,12 @@ test "the best rank is that of the first wanted article, with ties going by numb
   expect found.best_ranks([], [compatible]) == [none]
 }
 
+test "the best rank among hits is that of the first wanted one" {
+  hits = [4, 2, 3].map(number => Hit { number, score: 1 })
+  expect best_rank(hits, [3, 2, 3]) == 2
+  expect best_rank(hits, [1, 99]) is none and best_rank([], [1]) is none
+}
+
 test "best ranks are the ones that a search gives" (
   drafts: List<Draft>,
   query: List<Word>,

@@ -64,6 +64,24 @@ spec fn is_allowed(
 // How one choice of settings did. It has an outcome for each judged query, in the file's order.
 pub data Row { settings: Settings, outcomes: List<Outcome>, tally: Tally }
 
+// Takes each query's best rank in the old search, and with these settings.
+fn Row.of(
+  settings: Settings,
+  judged: [SavedQuery],
+  old_ranks: [Rank?],
+  new_ranks: [Rank?],
+  top: Int,
+) -> Row {
+  outcomes = List.filled_by(judged.size, at => Outcome {
+    times: judged[at].times,
+    is_must: judged[at].is_must,
+    before: old_ranks[at],
+    after: new_ranks[at],
+  })
+
+  Row { settings, tally: Tally.of(outcomes, top), outcomes }
+}
+
 pub type Tuning {
   pub readonly judged: List<SavedQuery>,
   pub readonly top: Int,
@@ -114,42 +132,36 @@ pub fn Tuning.of(index: Index, judged: [SavedQuery], tried: [Settings], top: Int
     }
   }
 
-  all_settings = [compatible] + tried
-  var ranks = List<List<Rank?>>()
+  // Each of these has an entry for each query. A query's new ranks are in the order of `tried`.
+  var old_ranks = List<Rank?>(), new_ranks = List<List<Rank?>>()
   for done, saved in judged {
-    invariant ranks.size == done
-    invariant every at, own in ranks {
+    invariant old_ranks.size == done and new_ranks.size == done
+    invariant every at, own in new_ranks {
       any Index.checked_find(_, asked) returned checked {
         asked == judged[at].query
-          and own.size == all_settings.size
-          and every column, settings in all_settings {
+          and checked.found.has_best_rank(compatible, judged[at].good, old_ranks[at])
+          and own.size == tried.size
+          and every column, settings in tried {
             checked.found.has_best_rank(settings, judged[at].good, own[column])
           }
       }
     }
 
     // A query is looked up and checked just once, however many settings there are.
-    found = index.checked_find(saved.query).found
-    ranks.push(found.best_ranks(saved.good, all_settings))
+    checked = index.checked_find(saved.query)
+    old_ranks.push(ranking.best_rank(checked.old_hits, saved.good))
+    new_ranks.push(checked.found.best_ranks(saved.good, tried))
   }
 
   var rows = List<Row>()
-  for column, settings in all_settings {
+  for column, settings in tried {
     invariant rows.size == column
 
-    outcomes = List.filled_by(judged.size, at => Outcome {
-      times: judged[at].times,
-      is_must: judged[at].is_must,
-      before: ranks[at][0],
-      after: ranks[at][column],
-    })
-
-    rows.push(Row { settings, tally: Tally.of(outcomes, top), outcomes })
+    rows.push(Row.of(settings, judged, old_ranks, new_ranks.map(own => own[column]), top))
   }
 
-  old_row = rows.remove(0)
   rows.sort_with((first, second) => first.tally.is_before(second.tally))
-  Tuning { judged, top, old_row, rows }
+  Tuning { judged, top, old_row: Row.of(compatible, judged, old_ranks, old_ranks, top), rows }
 }
 
 // The best is the first row that breaks no `must` query and beats the old search. It's none if the
