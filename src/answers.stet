@@ -1,11 +1,12 @@
 // Says what became of the articles that are known to answer a query.
 import ./catalog { Catalog, Number }
 import ./comparison { Move }
+import ./ranking { Rank }
 
 pub type Verdict =
-  | up(from: Int, to: Int)
-  | down(from: Int, to: Int)
-  | same(rank: Int)
+  | up(from: Rank, to: Rank)
+  | down(from: Rank, to: Rank)
+  | same(rank: Rank)
   | unranked(Reason)
 
 pub table Reason | description: Str {
@@ -40,7 +41,7 @@ pub fn verdict(answer: Number, moves: [Move], catalog: Catalog) -> Verdict {
   :same(move.after.rank)
 }
 
-spec fn has_move(moves: [Move], number: Int, from: Int, to: Int) -> Bool {
+spec fn has_move(moves: [Move], number: Int, from: Rank, to: Rank) -> Bool {
   any move in moves {
     move.number == number and move.before.rank == from and move.after.rank == to
   }

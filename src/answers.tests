@@ -1,8 +1,8 @@
-import ./comparison { Place }
+import ./comparison { Standing }
 import ./samples { archived, article }
 
-fn moved(number: Number, from: Int, to: Int) -> Move {
-  Move { number, before: Place { rank: from, score: 1 }, after: Place { rank: to, score: 1 } }
+fn moved(number: Number, from: Rank, to: Rank) -> Move {
+  Move { number, before: Standing { rank: from, score: 1 }, after: Standing { rank: to, score: 1 } }
 }
 
 test "each kind of verdict" {

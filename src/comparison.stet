@@ -1,13 +1,13 @@
 // Compares the old ranking of a query with the new one.
 import ./catalog { Number }
 import ./index { Checked, Index, is_listed, looked_up }
-import ./ranking { Found, Hit }
+import ./ranking { Found, Hit, Rank }
 import ./scoring { Score, Settings, compatible }
 
-// An article's rank, counting from 1, and the score that gave it.
-pub data Place { rank: Int, score: Score }
+// An article's rank, and the score that gave it.
+pub data Standing { rank: Rank, score: Score }
 
-pub data Move { number: Number, before: Place, after: Place }
+pub data Move { number: Number, before: Standing, after: Standing }
 
 // `riser` came after `faller`, and now comes before it.
 pub data Swap { riser: Move, faller: Move }
@@ -29,9 +29,9 @@ pub type Comparison {
     }
   }
 
-spec fn in_rank_order(number: Int, place: Place, other_number: Int, other: Place) -> Bool {
-  (place.rank < other.rank)
-    == (place.score > other.score or (place.score == other.score and number < other_number))
+spec fn in_rank_order(number: Int, standing: Standing, other_number: Int, other: Standing) -> Bool {
+  (standing.rank < other.rank)
+    == (standing.score > other.score or (standing.score == other.score and number < other_number))
 }
 
 pub fn Comparison.of(index: Index, query: Str, settings: Settings) -> Comparison {
@@ -47,7 +47,7 @@ pub fn Comparison.of(index: Index, query: Str, settings: Settings) -> Comparison
     }
   }
 
-  // The old places are the old module's own, and the compatibility settings gave just the same.
+  // The old ranks and scores are the old module's own, and the compatibility settings agreed.
   claim fails == (Index.checked_find failed _)
   claim if succeeds {
     any Index.checked_find(_, asked) returned checked {
@@ -95,8 +95,8 @@ fn moves(old_hits: [Hit], new_hits: [Hit]) -> List<Move> {
     old_position = old_positions.get(hit.number) else panic("both rankings have the same articles")
     found.push(Move {
       number: hit.number,
-      before: Place { rank: old_position + 1, score: old_hits[old_position].score },
-      after: Place { rank: position + 1, score: hit.score },
+      before: Standing { rank: old_position + 1, score: old_hits[old_position].score },
+      after: Standing { rank: position + 1, score: hit.score },
     })
   }
 
@@ -110,10 +110,10 @@ spec fn is_move(move: Move, position: Int, old_hits: [Hit], new_hits: [Hit]) -> 
     and is_at(old_hits, move.number, move.before)
 }
 
-spec fn is_at(hits: [Hit], number: Int, place: Place) -> Bool {
-  1 <= place.rank <= hits.size
-    and hits[place.rank - 1].number == number
-    and hits[place.rank - 1].score == place.score
+spec fn is_at(hits: [Hit], number: Int, standing: Standing) -> Bool {
+  1 <= standing.rank <= hits.size
+    and hits[standing.rank - 1].number == number
+    and hits[standing.rank - 1].score == standing.score
 }
 
 pub fn Move.is_shown(self, top: Int) -> Bool { @before.rank <= top or @after.rank <= top }

@@ -15,8 +15,16 @@ test "a move has both ranks and both scores" {
   before = [Hit { number: 7, score: 4 }, Hit { number: 8, score: 3 }]
   after = [Hit { number: 8, score: 2 }, Hit { number: 7, score: 1 }]
   expect moves(before, after) == [
-    Move { number: 8, before: Place { rank: 2, score: 3 }, after: Place { rank: 1, score: 2 } },
-    Move { number: 7, before: Place { rank: 1, score: 4 }, after: Place { rank: 2, score: 1 } },
+    Move {
+      number: 8,
+      before: Standing { rank: 2, score: 3 },
+      after: Standing { rank: 1, score: 2 },
+    },
+    Move {
+      number: 7,
+      before: Standing { rank: 1, score: 4 },
+      after: Standing { rank: 2, score: 1 },
+    },
   ]
 }
 

@@ -89,13 +89,13 @@ fn each_record(file: cli.File, handle: fn([u8], Int) fails json.Error | Duplicat
     line_number += 1
     if not line.trim().is_empty() { handle(line, line_number) }
   }) catch e {
-    place = "{file.text()}:{line_number}"
+    location = "{file.text()}:{line_number}"
     fail BadInput {
       message: match e {
         io.Error(error) => "{error.unquoted()}"
         // The decoder sees one line at a time, so its own line number would mislead.
-        json.Error(error) => "{place}: {"{error}".trim_prefix("line 1: ")}"
-        DuplicateNumber(duplicate) => "{place}: there's already an article {duplicate.number}"
+        json.Error(error) => "{location}: {"{error}".trim_prefix("line 1: ")}"
+        DuplicateNumber(duplicate) => "{location}: there's already an article {duplicate.number}"
       },
     }
   }

@@ -11,7 +11,7 @@ pub type Points = Decimal(6)
 // It's none if no good answer matches.
 pub data Outcome { times: Times, is_must: Bool, before: Rank?, after: Rank? }
 
-// Returns none for a miss.
+// A place is a rank that's within `top`. Any other is a miss, for which this returns none.
 pub fn place(rank: Rank?, top: Int) -> Rank? {
   if rank is some(found) and found <= top { found } else { none }
 }
