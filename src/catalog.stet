@@ -43,6 +43,9 @@ pub fn Catalog.add(edit self, take article: Article) {
 // Returns none if no article has this number.
 pub fn Catalog.status(self, number: Number) -> Status? { @statuses.get(number) }
 
+pub fn Catalog.is_live(self, number: Number) -> Bool { @status(number) is some(:live(_)) }
+
+// The claims ask this and not `is_live`, so that a slip in that can't change them too.
 pub spec fn Catalog.has_live(self, number: Int) -> Bool { @statuses.get(number) is some(:live(_)) }
 
 pub fn Catalog.title(self, number: Number) -> Str {

@@ -7,6 +7,7 @@ test "only the number of an archived article is kept" {
   expect catalog.live == [article(2, "New VPN", "")]
   expect catalog.status(1) == :archived and catalog.status(3) is none
   expect catalog.status(2) == :live("New VPN") and catalog.title(2) == "New VPN"
+  expect catalog.is_live(2) and not catalog.is_live(1) and not catalog.is_live(3)
 }
 
 test "a number can't be used twice, even by an archived article" {

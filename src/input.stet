@@ -51,37 +51,6 @@ pub fn read_queries(file: cli.File) -> List<SavedQuery> {
   queries
 }
 
-// Keeps the queries that have a live good answer. Skipping a `must` query, or all, is refused.
-pub fn judged_queries(file_name: Str, queries: [SavedQuery], catalog: Catalog) -> List<SavedQuery> {
-  claim fails
-    == (queries.any(saved => saved.is_must and not has_live_answer(saved, catalog))
-      or not queries.any(saved => has_live_answer(saved, catalog)))
-  claim if succeeds {
-    result == queries.filter(saved => has_live_answer(saved, catalog))
-  }
-
-  if queries.first_where(saved => saved.is_must and not saved.is_judged(catalog)) is some(saved) {
-    fail BadInput {
-      message: "{file_name}:{saved.line}: a must query needs a good answer that's a live article",
-    }
-  }
-
-  judged = queries.filter(saved => saved.is_judged(catalog))
-  if judged.is_empty() {
-    fail BadInput { message: "{file_name}: no query has a good answer that's a live article" }
-  }
-
-  judged
-}
-
-spec fn has_live_answer(saved: SavedQuery, catalog: Catalog) -> Bool {
-  any number in saved.good { catalog.has_live(number) }
-}
-
-fn SavedQuery.is_judged(self, catalog: Catalog) -> Bool {
-  @good.any(number => catalog.status(number) is some(:live(_)))
-}
-
 // Skips blank lines, and adds the file and the line to any failure.
 fn each_record(file: cli.File, handle: fn([u8], Int) fails json.Error | DuplicateNumber) {
   var line_number = 0

@@ -151,7 +151,7 @@ fn compare(articles: cli.File, queries: cli.File, options: Options, own: Compare
 // Returns whether a candidate won.
 fn tune(articles: cli.File, queries: cli.File, options: Options, own: TuneOptions) -> Bool {
   claim before Tuning.of(_, judged, tried, top) {
-    last input.judged_queries returned kept
+    last tuning.judged_queries returned kept
       and judged == kept
       and tried == options.candidates(own.weights)
       and top == options.top
@@ -172,7 +172,7 @@ fn tune(articles: cli.File, queries: cli.File, options: Options, own: TuneOption
 
   saved_queries = input.read_queries(queries)
   catalog = input.read_catalog(articles)
-  judged = input.judged_queries(queries.text(), saved_queries, catalog)
+  judged = tuning.judged_queries(queries.text(), saved_queries, catalog)
   index = Index.new(catalog)
   tuned = Tuning.of(index, judged, options.candidates(own.weights), options.top)
   warned = warnings.of(saved_queries, index.catalog, tuned)

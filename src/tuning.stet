@@ -1,9 +1,41 @@
-// Tries many settings on the saved queries, and chooses the best.
+// Decides which saved queries to judge, tries many settings on them, and chooses the best.
+import ./catalog { Catalog }
 import ./index { Index }
-import ./input { SavedQuery }
+import ./input { BadInput, SavedQuery }
 import ./judging { Outcome, Tally, beats_unrounded, has_fallen, has_lead, is_tally }
 import ./ranking { Rank }
 import ./scoring { Fields, Lengths, Settings, TitleWeight, compatible }
+
+// A query is judged if it has a live good answer. Skipping a `must` query, or all, is refused.
+pub fn judged_queries(file_name: Str, queries: [SavedQuery], catalog: Catalog) -> List<SavedQuery> {
+  claim fails
+    == (queries.any(saved => saved.is_must and not has_live_answer(saved, catalog))
+      or not queries.any(saved => has_live_answer(saved, catalog)))
+  claim if succeeds {
+    result == queries.filter(saved => has_live_answer(saved, catalog))
+  }
+
+  if queries.first_where(saved => saved.is_must and not is_judged(saved, catalog)) is some(saved) {
+    fail BadInput {
+      message: "{file_name}:{saved.line}: a must query needs a good answer that's a live article",
+    }
+  }
+
+  judged = queries.filter(saved => is_judged(saved, catalog))
+  if judged.is_empty() {
+    fail BadInput { message: "{file_name}: no query has a good answer that's a live article" }
+  }
+
+  judged
+}
+
+spec fn has_live_answer(saved: SavedQuery, catalog: Catalog) -> Bool {
+  any number in saved.good { catalog.has_live(number) }
+}
+
+fn is_judged(saved: SavedQuery, catalog: Catalog) -> Bool {
+  saved.good.any(number => catalog.is_live(number))
+}
 
 pub const usual_weights: List<TitleWeight> = [2.0, 1.0, 4.0, 0.5, 8.0]
 

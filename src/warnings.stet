@@ -49,7 +49,7 @@ fn not_live_answers(queries: [SavedQuery], catalog: Catalog) -> List<Warning> {
         catalog.has_live(seen) or found.has(Warning { line: saved.line, problem: :not_live(seen) })
       }
 
-      if catalog.status(number) is not some(:live(_)) {
+      if not catalog.is_live(number) {
         found.push(Warning { line: saved.line, problem: :not_live(number) })
       }
     }
