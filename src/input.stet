@@ -27,19 +27,24 @@ pub fn read_catalog(file: cli.File) -> Catalog {
   catalog
 }
 
-data WrittenNumber is Json { number: json.RawJson }
-
-// `decode` takes 1.0 for 1, and so does `decode_strict` if it's told to ignore unknown fields.
 fn read_article(line: [u8]) -> Article {
   article = json.decode<Article>(line)
+  refuse_number_with_point(line)
+  article
+}
+
+data WrittenNumber is Json { number: json.RawJson }
+
+// An article's number has to be written with no point, as a saved query's good answers are. That
+// takes a second look at the line, since an article may have fields that we ignore, and the
+// decoders that allow those all read 1.0 as 1.
+fn refuse_number_with_point(line: [u8]) {
   if json.decode<WrittenNumber>(line).number.text().has('.') {
     fail json.Error {
       path: "number",
       reason: "must be a whole number, without a point",
     }.with_logged_path("number")
   }
-
-  article
 }
 
 pub fn read_queries(file: cli.File) -> List<SavedQuery> {
