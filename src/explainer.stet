@@ -20,11 +20,7 @@ pub fn Explainer.new(compared: Comparison, word_limit: WordLimit?) -> Explainer 
   matches = compared.found.matches
   var positions = Map<Number, Size>()
   positions.reserve(matches.size)
-  for position, article in matches {
-    invariant every number, at in positions { at < position and matches[at].number == number }
-
-    positions[article.number] = position
-  }
+  for position, article in matches { positions[article.number] = position }
 
   Explainer { compared, word_limit, positions }
 }
@@ -101,16 +97,15 @@ pub fn Explainer.each_swap<E>(self, top: Int, add: fn(Text) fails E) {
 
   var finder = SwapFinder.new(@compared.moves, top)
   while finder.next_swaps() is some(swaps) {
-    invariant finder.moves == @compared.moves and finder.top == top
-    invariant every report.swap(shown) returned _ { shown.swap.riser.after.rank <= finder.done }
+    // The swaps reported so far are just those of the risers that have had their turn.
     invariant are_reported(@compared.moves, finder.done, top)
+    invariant every report.swap(shown) returned _ { shown.swap.riser.after.rank <= finder.done }
 
     for at, swap in swaps {
       invariant every report.swap(shown) returned _ {
         shown.swap.riser.after.rank < finder.done or swaps[..at].has(shown.swap)
       }
 
-      invariant are_reported(@compared.moves, finder.done - 1, top)
       invariant every earlier in swaps[..at] { is_reported(earlier) }
 
       add(report.swap(@explain(swap)))

@@ -41,10 +41,9 @@ fn not_live_answers(queries: [SavedQuery], catalog: Catalog) -> List<Warning> {
   claim every warning in result { is_not_live(warning, queries, catalog) }
 
   var found = List<Warning>()
-  for done, saved in queries {
+  for saved in queries {
     numbers = Set.of(saved.good).keys()
     for at, number in numbers {
-      invariant names_every_not_live(found, queries[..done], catalog)
       invariant every seen in numbers[..at] {
         catalog.has_live(seen) or found.has(Warning { line: saved.line, problem: :not_live(seen) })
       }
