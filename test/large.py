@@ -3,51 +3,30 @@
 
 A number of articles and of queries can be given, to try a larger size by hand.
 """
-import itertools
-import json
-import os
 import random
-import subprocess
 import sys
+
+from helpers import article, millionths, run, save, text_maker
 
 article_count, query_count = map(int, sys.argv[1:] or [20_000, 200])
 rng = random.Random(1)
-vocabulary = [f"w{rank}" for rank in range(50_000)]
-zipf = list(itertools.accumulate(1 / (rank + 1) for rank in range(len(vocabulary))))
-
-
-def text(size):
-    return " ".join(rng.choices(vocabulary, cum_weights=zipf, k=size))
-
-
-def save(name, records):
-    with open(name, "w") as file:
-        file.writelines(json.dumps(record) + "\n" for record in records)
-
-
-def millionths(score):
-    return int(score.replace(".", ""))
-
-
-def run(*arguments):
-    command = [os.environ["PROGRAM"], *arguments]
-    return subprocess.run(command, check=True, stdout=subprocess.PIPE, text=True).stdout
-
+text = text_maker(rng, 50_000)
 
 articles = [
-    {
-        "number": number,
-        "title": text(rng.randrange(12)),
-        "body": text(int(rng.lognormvariate(5, 1))),
-        "archived": rng.random() < 0.1,
-    }
+    article(
+        number,
+        title=text(rng.randrange(12)),
+        body=text(int(rng.lognormvariate(5, 1))),
+        archived=rng.random() < 0.1,
+    )
     for number in rng.sample(range(article_count), article_count)
 ]
-articles.append({"number": article_count, "title": "", "body": text(1_000_000), "archived": False})
+articles.append(article(article_count, "", text(1_000_000)))
+live = [one for one in articles if not one["archived"]]
 queries = [{"query": text(rng.randint(1, 6))} for _ in range(query_count - 1)]
 queries.append({"query": text(2000)})
 save("articles", articles)
-save("live", (article for article in articles if not article["archived"]))
+save("live", live)
 save("queries", queries)
 
 # Every rank is the old one under the compatibility settings.
@@ -79,7 +58,5 @@ order = [(-float(row[1]), int(row[2][1:])) for row in rows]
 assert order == sorted(order)
 assert len({score for score, _ in order}) < len(order)
 assert {number for _, number in order} == {
-    article["number"]
-    for article in articles
-    if not article["archived"] and "w0" in f"{article['title']} {article['body']}".split()
+    one["number"] for one in live if "w0" in f"{one['title']} {one['body']}".split()
 }

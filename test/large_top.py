@@ -5,24 +5,24 @@ import random
 import signal
 import subprocess
 
+from helpers import PROGRAM, article, save
+
 article_count = 60_000
 query_count = 3
 
 
-def save_articles(is_long):
+def articles(is_long):
     """Lengths 16 and 17 share a code, so each short article passes every long one before it."""
-    with open("articles", "w") as file:
-        for number in range(article_count):
-            body = "vpn" + " x" * (16 if is_long(number) else 15)
-            file.write(f'{{"number": {number}, "title": "", "body": "{body}", "archived": false}}\n')
-        # These make the word rare enough for the two lengths to score differently.
-        for number in range(article_count, article_count + 1000):
-            file.write(f'{{"number": {number}, "title": "", "body": "x", "archived": false}}\n')
+    for number in range(article_count):
+        yield article(number, "", "vpn" + " x" * (16 if is_long(number) else 15))
+    # These make the word rare enough for the two lengths to score differently.
+    for number in range(article_count, article_count + 1000):
+        yield article(number, "", "x")
 
 
 def compare(*options):
     """Reads as far as the 1,000th swap. Returns how many it read, and the time and memory used."""
-    command = [os.environ["PROGRAM"], "compare", "articles", "queries", *options]
+    command = [PROGRAM, "compare", "articles", "queries", *options]
     with subprocess.Popen(command, stdout=subprocess.PIPE) as process:
         swap_count = 0
         for line in process.stdout:
@@ -44,11 +44,10 @@ def expect_cheap(swap_count, *options):
     assert time < 3 * brief_time + 1, (options, time, brief_time)
 
 
-with open("queries", "w") as file:
-    file.write('{"query": "vpn"}\n' * query_count)
+save("queries", [{"query": "vpn"}] * query_count)
 
 # All the others pass the first 200, which is 12 million swaps, or none with --compat.
-save_articles(lambda number: number < 200)
+save("articles", articles(lambda number: number < 200))
 expect_cheap(0, "--top", "1000000", "--compat")
 expect_cheap(1000, "--top", "1000000")
 
@@ -61,7 +60,7 @@ for long_ones in [
     set(range(article_count)) - set(rng.sample(range(article_count), 20)),
     set(rng.sample(range(article_count - 20, article_count), 10)),
 ]:
-    save_articles(lambda number: number in long_ones)
+    save("articles", articles(lambda number: number in long_ones))
     long_so_far, passed_counts = 0, []
     for number in range(article_count):
         if number in long_ones:

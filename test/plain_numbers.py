@@ -1,28 +1,17 @@
 #!/usr/bin/env python3
 """Takes each kind of number in each report past 999, and checks that none has a separator."""
-import json
-import os
 import re
-import subprocess
 
-
-def save(name, records):
-    with open(name, "w") as file:
-        file.writelines(json.dumps(record) + "\n" for record in records)
-
-
-def article(number, title, body):
-    return {"number": number, "title": title, "body": body, "archived": False}
+from helpers import article, run, save
 
 
 def check(command, exit_code, *parts):
     """The parts show that the report did reach such numbers."""
-    ran = subprocess.run([os.environ["PROGRAM"], *command.split()], stdout=subprocess.PIPE, text=True)
-    assert ran.returncode == exit_code, (command, ran.returncode)
-    separated = re.findall(r".*\d,\d.*", ran.stdout)
+    report = run(*command.split(), exit_code=exit_code)
+    separated = re.findall(r".*\d,\d.*", report)
     assert not separated, separated[0]
     for part in parts:
-        assert re.search(part, ran.stdout), (command, part)
+        assert re.search(part, report), (command, part)
 
 
 # With true lengths, 3002 passes 3001. They come after 1000 others for "a", and after one for "b".

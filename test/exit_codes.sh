@@ -1,5 +1,5 @@
 #!/bin/sh
-# Runs the built program, $PROGRAM, on real files.
+# Checks the built program's exit codes, with real files and a full disk.
 set -eu
 
 cat > articles <<'END'
