@@ -1,30 +1,34 @@
 # truelengths
 
-Ranks a knowledge base's articles by BM25 over combined, weighted fields and true lengths, and
-explains how that differs from the older Go search in oldsearch/. That one keeps each length in one
-byte, and scores titles and bodies separately. It still splits and counts the words. `tune` says
-which settings answer your saved questions best.
+This command is for whoever looks after a company's internal search, and wants to change how it
+ranks articles without making employees' questions harder to answer. It tries a new ranking on the
+questions that you've saved, shows which results swap places and why, and picks the settings that
+answer those questions best.
+
+Both rankings use BM25, a common formula that favors rare words and short articles. The old search,
+which is the Go module in oldsearch/, rounds each length to fit a one-byte code, and scores titles
+and bodies separately. The new one uses true lengths, and scores the title and the body together.
+The Go module still splits and counts the words for both.
+
+## Getting started
 
 Build it with `stet build`, which needs Go 1.23 or later and a C compiler. The program is tmp/main,
-and needs the folder main.foreign beside it.
+and needs the folder main.foreign beside it. The examples on this page run as shown from the
+project's top folder.
 
-## Searching
-
-    $ tmp/main search demo/articles.jsonl reset password
-    rank     score  article  title
-       1  4.137597     #103  Locked out of your account
-       2  2.423626     #102  Password rules
-       3  2.126724     #104  Reset a meeting room screen
-
-The articles file has one JSON object on each line. All four fields are required, and any others
-are ignored. The `number` is written with no point, so 1.0 is refused.
+It reads two files, each with one JSON object on every line. The first has your **articles**, as
+demo/articles.jsonl does. All four fields are required, and any others are ignored. The `number` is
+written with no point, so 1.0 is refused.
 
     {"number": 108, "title": "Annual leave", "body": "Book your days…", "archived": false}
 
-## Comparing saved queries
+The second has your **saved queries**, as demo/queries.jsonl does. Each has a `query`, and may list
+the articles that are known to be `good` answers.
 
-Each line of the queries file has a `query`, and may list the articles that are known to be `good`
-answers. demo/queries.jsonl has more to try.
+### 1. See what changes, with `compare`
+
+`compare` ranks each saved query in the old way and the new, and says what became of its good
+answers.
 
     $ echo '{"query": "reset password", "good": [103, 105]}' > tmp/queries.jsonl
     $ tmp/main compare demo/articles.jsonl tmp/queries.jsonl
@@ -46,45 +50,22 @@ answers. demo/queries.jsonl has more to try.
     The top 10 changed for 1 of 1 query.
     Good answers: 1 moved up, 0 moved down, 0 stayed, 1 not found.
 
-A swap is reported when an article in the new top 10 has passed one in the old top 10.
+A swap is reported when an article in the new top 10 has passed one in the old top 10. Its table
+has a row for each word of the query.
 - `Enough alone` names each change that would cause the swap if it were the only one made.
-- `0+3` is no uses in the title and three in the body.
+- `0+3` means that the word isn't in the title, and is in the body three times.
 - `gain` is how much the word added to the first article's lead, or took from it.
-- `(all)` has the true lengths and the whole scores, and `(coded)` the lengths that the old search saw.
+- `(all)` has the true lengths and the whole scores, and `(coded)` has the lengths that the old
+  search saw.
 
 Here the old search gave "password" in a short title more than both words in a body.
 
-### Just the words that mattered
+### 2. Choose the settings, with `tune`
 
-A whole question gives every swap a long table. With `--words N`, `compare` and `tune` list just
-each swap's N words with the largest gain, largest first. The sign doesn't count, so -0.8 comes
-before +0.3. Gains of the same size are in the query's order.
-
-    $ echo '{"query": "How do I reset my password?"}' > tmp/question.jsonl
-    $ tmp/main compare demo/articles.jsonl tmp/question.jsonl --words 1
-    == How do I reset my password?
-    old  new  old score  new score  article  title
-      2    1   4.999391   4.137597     #103  Locked out of your account
-      1    2   6.310402   2.423626     #102  Password rules
-      3    3   3.291250   2.126724     #104  Reset a meeting room screen
-
-    #103 passed #102. Enough alone: combined fields.
-      word      in #103  in #102  old #103  old #102  new #103  new #102       gain
-      password      0+2      1+1  1.959844  6.310402  1.916220  2.423626  +3.843152
-      (other)       0+3      0+0  3.039547  0.000000  2.221377  0.000000  -0.818170
-      (all)        5+26     2+20  4.999391  6.310402  4.137597  2.423626  +3.024982
-      (coded)      5+26     2+20
-
-    The top 10 changed for 1 of 1 query.
-
-`(other)` is the total of the words that are left out, so that the scores still add up to `(all)`.
-It's only there if they scored something. Being a total, its gain can be larger than a listed word's.
-
-## Choosing the settings
-
-`tune` tries every mix of `--lengths`, `--fields` and the title weights 2, 1, 4, 0.5 and 8 on the
-saved queries. Giving one of the three scoring options fixes that part. A saved query may say how
-many `times` it's asked (1 to 1000000, default 1), and that it `must` not get worse (default false).
+Three options set the scoring: `--lengths`, `--fields` and `--title-weight`. `tune` tries every mix
+of the first two with the title weights 2, 1, 4, 0.5 and 8. Giving one of the three fixes that part,
+and this example tries just three mixes. A saved query may say how many `times` it's asked (1 to
+1000000, default 1), and that it `must` not get worse (default false).
 
     $ cat demo/tuning.jsonl
     {"query": "reset", "good": [103], "times": 9}
@@ -117,7 +98,47 @@ the old search's. A smaller lead could come from rounding alone. If there's none
 `Best: --compat`. Then come the queries that get worse with the best, or else with the first
 candidate. Without `--brief`, each has one swap, explained as `compare` does.
 
-### Warnings
+### 3. Search with those settings
+
+Give `search` the options from the `Best:` line, and the words to look for. In the demo, the best
+settings are also the defaults.
+
+    $ tmp/main search demo/articles.jsonl reset password --lengths exact --fields combined --title-weight 2
+    rank     score  article  title
+       1  4.137597     #103  Locked out of your account
+       2  2.423626     #102  Password rules
+       3  2.126724     #104  Reset a meeting room screen
+
+To get the old search's ranking, give `--compat` in their place.
+
+## Shorter tables for long questions
+
+A whole question gives every swap a long table. With `--words N`, `compare` and `tune` list just
+each swap's N words with the largest gain, largest first. The sign doesn't count, so -0.8 comes
+before +0.3. Gains of the same size are in the query's order.
+
+    $ echo '{"query": "How do I reset my password?"}' > tmp/question.jsonl
+    $ tmp/main compare demo/articles.jsonl tmp/question.jsonl --words 1
+    == How do I reset my password?
+    old  new  old score  new score  article  title
+      2    1   4.999391   4.137597     #103  Locked out of your account
+      1    2   6.310402   2.423626     #102  Password rules
+      3    3   3.291250   2.126724     #104  Reset a meeting room screen
+
+    #103 passed #102. Enough alone: combined fields.
+      word      in #103  in #102  old #103  old #102  new #103  new #102       gain
+      password      0+2      1+1  1.959844  6.310402  1.916220  2.423626  +3.843152
+      (other)       0+3      0+0  3.039547  0.000000  2.221377  0.000000  -0.818170
+      (all)        5+26     2+20  4.999391  6.310402  4.137597  2.423626  +3.024982
+      (coded)      5+26     2+20
+
+    The top 10 changed for 1 of 1 query.
+
+`(other)` is the total of the words that are left out, so that the scores still add up to `(all)`.
+It's only there if they scored something. Being a total, its gain can be larger than a listed
+word's.
+
+## Warnings from `tune`
 
 Between `Queries:` and the table, `tune` warns of saved queries that count for less than you'd
 expect. The warnings change no judging and no exit code, and `--brief` keeps them.
@@ -142,7 +163,7 @@ expect. The warnings change no judging and no exit code, and `--brief` keeps the
 The warnings are in the file's order. Within a query, its good answers come first, as it lists them.
 Lines are numbered from 1, counting blank ones.
 
-## Options
+## Options and exit codes
 
 | Option | Default | Meaning |
 |-|-|-|
@@ -155,103 +176,96 @@ Lines are numbered from 1, counting blank ones.
 | `--words N` | all | For `compare` and `tune`: list just the N words with the largest gain in each swap. N is at least 1 |
 | `--brief` | | For `compare` and `tune`: leave out the swaps |
 
-It exits with 2 for a wrong option or input, and with 3 if output was lost. 1 means that the
-compatibility settings didn't give the old ranking, which is a bug. `tune` also exits with 2 if no
-query is judged or a `must` query would be skipped, and with 4 if its report says `Best: --compat`.
+| Exit code | Meaning |
+|-|-|
+| 1 | The compatibility settings, which `--compat` gives, didn't produce the old ranking. That's a bug |
+| 2 | An option or an input is wrong. For `tune`, that includes having no query to judge, or a `must` query that would be skipped |
+| 3 | Some of the output was lost |
+| 4 | `tune` found nothing better than the old search, so its report says `Best: --compat` |
 
 ## Limits
 
 - **Something that means nothing can count as a rare word, and put the wrong article first,** even
-  where the old search didn't. In the demo, the old search ranks "Set up the VPN" first for each of
-  these, and the default settings don't:
-  - **An unimportant word.** "VPN is so slow" ranks "Working abroad" first, since it's one of only
-    two articles that have "so".
-  - **The "t" of "won't".** "VPN won't connect" does too, since that article has the "t" of "aren't".
-  - **An emoji's invisible mark.** If you add an article with the title "Thank you all ❤️", then
-    "⚠️ vpn" ranks it first. Both emoji end in U+FE0F, which is a word by itself.
+  where the old search didn't. In the demo, the old search ranks "Set up the VPN" first for both of
+  these, and the default settings rank "Working abroad" first:
+  - "VPN is so slow", since that article is one of only two that have "so".
+  - "VPN won't connect", since the "t" of "won't" matches the "t" of that article's "aren't".
+- **Some emoji end in an invisible mark, U+FE0F, that counts as a letter.** "⚠️" and "❤️" both do.
+  - By itself, the mark is a rare word. If you add an article with the title "Thank you all ❤️",
+    then "⚠️ vpn" ranks it first, where the old search ranks "Set up the VPN" first.
+  - Right before a word, it becomes part of that word. So "vpn" misses "⚠️VPN outage".
 - **A search can miss a word that a reader sees.**
-  - **Inside Chinese text,** which has no spaces to split it at: "密码" misses "如何重置密码".
-  - **With a Greek final sigma:** "οδος" misses "ΟΔΟΣ", which is counted as "οδοσ".
-  - **With a combining accent:** "café" misses a "Café" that's written with "e" and then U+0301.
-  - **With a soft hyphen:** "password" misses one that has U+00AD between "pass" and "word".
-- **A word right after an emoji may not be found.** A search for "vpn" misses "⚠️VPN outage". That
-  emoji ends in an invisible mark, U+FE0F, which the old module counts as part of the next word.
+  - Chinese text has no spaces to split it at, so "密码" misses "如何重置密码".
+  - A Greek final sigma is another letter, so "οδος" misses "ΟΔΟΣ", which is counted as "οδοσ".
+  - With a combining accent, "café" misses a "Café" that's written with "e" and then U+0301.
+  - With a soft hyphen, "password" misses one that has U+00AD between "pass" and "word".
 - **A word that nearly every article has hardly ranks them.** Scores have six places. When all of
   100,000 articles had a word, a search for it alone gave just seven different scores, so article
   numbers mostly decided the order.
 
-## What's proved, and what isn't
-
-The proofs cover how one query is ranked, compared and explained, and how `tune` judges and chooses.
-For every rule below, these parts are only tested:
-- **Input:** reading the files and the command line, and running each query that was asked for.
-- **The Go code,** which splits and counts the words. The proofs take its answers as given.
-- **The scoring formula:** BM25, rarities, averages, the one-byte code, and what each setting does
-  to a score.
-- **Printing:** that a report shows all that was worked out, correctly and in order.
-
-The proofs don't rule out a crash.
-
-**Proved**
-- **Order.** Higher scores come first, and equal scores are in order of article number. That holds
-  for a search, and for both the old and the new ranks in a comparison.
-- **Nothing is missed.** A search or a comparison has each article that the Go code lists for a word
-  of the query, once, and no other. Cutting that list to `--top` is only tested.
-- **Archived articles don't appear.** No article that was read as archived is in a search's results
-  or a comparison's, whatever the Go code returns.
-- **Nor are they counted.** The Go code is given all the live articles, and no others. A search
-  takes its word counts and lengths from that code, and its rarities from those counts and the
-  number of live articles. That no count is left out of a score, or used twice, is only tested.
-- **Old results.** A comparison's old ranks and scores are the ones that the Go code returned.
-- **Swaps.** When `compare` explains a query, each swap for the given `--top` gets one table, and
-  nothing else does. A change counts as `Enough alone` exactly when it would put the two articles in
-  their new order by itself. That it explains every query, unless given `--brief`, is only tested.
-- **Explanations.** The words' shares of an article's old and new scores add up exactly to the
-  scores that it was ranked by, and no part of a score is put down to another word. The counts
-  beside them, such as `0+3`, are only tested.
-- **The words in a table.** `--words N` picks N words, or all if there are fewer, with the largest
-  gain first. No word that's left out has a larger gain, up or down. The picked words and `(other)`
-  add up to the whole scores, and there's no `(other)` unless it's needed for that. Without
-  `--words`, none is left out. Making the list to pick from, with each of the query's words once and
-  in the query's order, is only tested.
-- **Good answers.** In a comparison, a good answer counts as moved up, moved down or stayed exactly
-  when it did. One that isn't found gets the right reason. The totals are only tested.
-- **Options.** The scoring options give the settings in the table above, and `search` and
-  `compare` rank by those. That `compare`'s new ranks are the same as `search`'s is only tested.
-- **Tuning.** The saved queries with a live good answer are judged, and no others. Each candidate
-  has one row. A row is judged by where `search`, with the row's settings, ranks each query's
-  highest good answer. Its quality and counts follow from those places as described above. Rows go
-  by falling quality, and then by fewer worse queries.
-- **The best.** It's the first row whose quality is at least 0.000002 above the old search's, and
-  that makes no `must` query worse. There's a best whenever such a row exists. It would still beat
-  the old search if neither the points nor the qualities were rounded. A `must` query that was
-  already a miss can fall further without counting as worse.
-- **Warnings.** `tune` has one for each good answer that isn't a live article, and for each `must`
-  query that the old search misses. It has no others, and they go by line number. So a row with
-  0 broken never lowers a `must` query that has no warning. Numbering the lines, the order within
-  a query, and that a repeated number is named once, are only tested.
-
-**Checked on every run:** `compare` checks that the compatibility settings give the Go module's
-exact order and scores for each saved query, and so does a `search` with those settings. `tune`
-checks each judged query. It's proved that none returns a ranking without passing that check, and
-that the program exits with 1 if it fails.
-
-**Also only tested**
-- The compatibility settings agree with the Go module on generated articles, on 20,000 at once, and
-  at sizes where the last bit of a logarithm matters.
-- With a large `--top`, explaining swaps takes little memory, and time only for those it prints.
-- Deleting the archived articles changes no score, and nothing in `tune`'s report. The proofs don't
-  show that the Go code gives the same counts each time that it gets the same articles.
-- Which candidates `tune`'s options give, the order of rows that tie, and that a row's printed
-  options read back as its settings.
-- Which worse queries `tune` lists, their order, and that each one's swap is one that `compare` prints.
-- `--words` changes nothing in a report but the rows of words and the widths of their columns.
-- All that the commands print is what a plain model prints (src/model.tests), for generated
-  articles, queries and values of `--top` and `--words`, and seven mixes of the scoring options
-  (twelve for `tune`).
-- No number in a report has a thousands separator.
-- The exit codes other than 1.
+## Speed
 
 With 100,000 articles (130 MB), a search took about 9 seconds, nearly all of it to count the words.
 Comparing 1,000 queries took about 45 seconds and 1 GB of memory. On a similar input, `tune` tried
 its 20 candidates in about 1.5 times as long as one `compare` took.
+
+## What's proved, and what's only tested
+
+The proofs cover how one query is ranked, compared and explained, and how `tune` judges and chooses.
+They take the Go code's answers as given, and they don't rule out a crash. Reading the input, the
+scoring formula and the printing are only tested.
+
+### Proved
+- **Order.** Higher scores come first, and equal scores are in order of article number, in a search
+  and in both rankings of a comparison.
+- **Matches.** A ranking has each article that the Go code lists for a word of the query, once, and
+  no other. A comparison's old ranks and scores are the ones that the Go code returned.
+- **Archived articles.** No article that was read as archived is in a ranking. The Go code is given
+  all the live articles and no others. A search takes its counts and lengths from that code, and its
+  rarities from those counts and the number of live articles.
+- **Options.** The scoring options give the settings in the table of options, and `search` and
+  `compare` rank by those.
+- **Swaps.** When `compare` explains a query, each swap gets one table, and nothing else does. A
+  change is `Enough alone` exactly when it would put the two articles in their new order by itself.
+- **Explanations.** The words' shares add up exactly to the scores that an article was ranked by,
+  and no share is put down to the wrong word.
+- **`--words N`** picks the N words with the largest gain, up or down, or all if there are fewer,
+  largest first. Those and `(other)` add up to the whole scores, and `(other)` is only there if it's
+  needed for that. Without the option, no word is left out.
+- **Good answers.** One counts as moved up, moved down or stayed exactly when it did, and one that
+  isn't found gets the right reason.
+- **Tuning.** Just the queries with a live good answer are judged. Each candidate has one row, whose
+  numbers follow from where a search with its settings ranks those answers. Rows go by falling
+  quality, and then by fewer worse queries.
+- **The best** is the first row that leads the old search by 0.000002 or more and makes no `must`
+  query worse, whenever there is one. It would still beat the old search if nothing were rounded.
+- **Warnings.** `tune` finds every warning described above and no others, in order of line number.
+  So a row with 0 broken can only lower a `must` query that has a warning.
+
+### Checked on every run
+The compatibility settings have to give the Go module's exact order and scores. That's checked for
+each query that `compare` runs or `tune` judges, and for a `search` with those settings. It's proved
+that none of them gets a ranking without passing the check, and that a failure exits with 1.
+
+### Only tested
+- **Input:** reading the files and the command line, numbering the lines, and running each query
+  that was asked for.
+- **Words:** how the Go code splits and counts them, and that a table picks from each of the query's
+  words once, in the query's order.
+- **Scores:** the whole formula, with its rarities, averages, one-byte code and settings, and that
+  it uses each count once. The tests also show that the compatibility settings pass the check above,
+  that `compare`'s new ranks are `search`'s, and that deleting the archived articles changes no
+  score and nothing in `tune`'s report.
+- **Reports:** that they show all that was worked out, correctly and in order. That includes cutting
+  a ranking to `--top`, explaining every query unless given `--brief`, counts such as `0+3`, the
+  totals, and that `--words` changes only the rows of words and the columns' widths.
+- **Candidates:** which ones `tune` tries, the order of rows that tie, and that a row's printed
+  options read back as its settings.
+- **The rest of `tune`'s report:** which worse queries it lists, their order and their swaps, and
+  the order of one query's warnings, with a repeated number named once.
+- **Running:** the exit codes other than 1, and that with a large `--top`, swaps take little memory,
+  and time only for those that are printed.
+
+The tests in src/command_tests/ run whole commands, and compare their output on generated input
+with a plain model's (src/model.tests). The scripts in test/ try large inputs and this page's
+examples. `stet prove` runs the proofs, and `stet test --scripts` runs all of the tests.
