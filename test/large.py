@@ -53,7 +53,8 @@ for whole_part, cut_part in zip(report.split("\n\n"), cut_parts, strict=True):
         assert sum(millionths(row[column]) for row in cut[2:-2]) == millionths(cut[-2][column])
 
 # A word that nearly every article has gives many equal scores.
-rows = [line.split() for line in run("search", "articles", "w0", "--top", "9999999").splitlines()[1:]]
+results = run("search", "articles", "w0", "--top", "9999999")
+rows = [line.split() for line in results.splitlines()[1:]]
 order = [(-float(row[1]), int(row[2][1:])) for row in rows]
 assert order == sorted(order)
 assert len({score for score, _ in order}) < len(order)
