@@ -107,6 +107,10 @@ pub fn options_text(settings: Settings) -> Text {
 }
 
 pub fn swap(explained: Explanation) -> Text {
+  // A swap that's reported gets one table, which is its own.
+  claim word_table.calls.size == 1
+  claim before word_table(shown) { identical(shown, explained) }
+
   Swap { riser, faller } = explained.swap
   "\n#{riser.number} passed #{faller.number}. {cause_sentence(explained.causes)}\n"
     + indented(word_table(explained))
